@@ -1,0 +1,2 @@
+# cooling
+A registry of owned names in which a released name rests before anyone else can have it.
