@@ -1,0 +1,38 @@
+// How long names rest, and how many of them one owner may have resting.
+
+const day = 24h
+
+pub data Policy {
+  // Every released name rests for at least this long.
+  shortest_rest: Duration = day * 7,
+  // On top of that, it earns this share of the time for which it was held.
+  earned_percent: Size = 10,
+  // Holding a name earns no rest longer than this.
+  longest_earned_rest: Duration = day * 90,
+} where 0s < shortest_rest <= longest_earned_rest
+
+// Returns how long a name rests if nobody looks it up.
+pub fn Policy.earned_rest(self, held_for: Duration) -> Duration {
+  require held_for >= 0s
+
+  claim @shortest_rest <= result <= @longest_earned_rest
+  claim result.micros() == min(
+    @shortest_rest.micros() + held_for.micros() * @earned_percent / 100,
+    @longest_earned_rest.micros(),
+  )
+
+  // The product can be too large for a Duration, even when the share isn't.
+  share = i128(held_for.micros()) * i128(@earned_percent) / 100
+  room = @longest_earned_rest - @shortest_rest
+  if share >= i128(room.micros()) {
+    @longest_earned_rest
+  } else {
+    @shortest_rest + Int(share) * 1us
+  }
+}
+
+pub proof fn holding_longer_never_earns_less(policy: Policy, shorter: Duration, longer: Duration) {
+  require 0s <= shorter <= longer
+
+  claim policy.earned_rest(shorter) <= policy.earned_rest(longer)
+}
