@@ -2,6 +2,8 @@
 
 pub module
 
+import ./name
 import ./policy
 
+pub type Name = name.Name
 pub type Policy = policy.Policy
