@@ -1,0 +1,59 @@
+const day = 24h
+
+fn on(days: Int) -> Moment { Moment.epoch() + day * days }
+
+const oak = Name.exact("oak")
+
+// Ann has held oak for 100 days, so it rests for 17.
+fn with_oak_resting() -> Registry {
+  var registry = Registry.new()
+  registry.claim("ann", oak, on(0))
+  expect registry.release("ann", oak, on(100)) == on(117)
+  registry
+}
+
+test "a name has one owner" {
+  var registry = Registry.new()
+  expect registry.status(oak, on(0)) == :free and registry.free_at(oak, on(0)) == on(0)
+
+  registry.claim("ann", oak, on(0))
+  expect registry.claim("bob", oak, on(1)) fails :taken
+  expect registry.claim("ann", oak, on(1)) fails :already_yours
+  expect registry.status(oak, on(1)) == :held(Holding { owner: "ann", since: on(0) })
+  expect registry.holder(oak) == "ann" and registry.free_at(oak, on(1)) is none
+}
+
+test "only its holder can release a name" {
+  var registry = Registry.new()
+  expect registry.release("ann", oak, on(0)) fails :not_yours
+  registry.claim("ann", oak, on(0))
+  expect registry.release("bob", oak, on(1)) fails :not_yours
+  _ = registry.release("ann", oak, on(1))
+  expect registry.release("ann", oak, on(2)) fails :not_yours
+}
+
+test "others can take a released name exactly when its rest ends" {
+  var registry = with_oak_resting()
+  expect registry.status(oak, on(100)) == :resting(Resting { last_owner: "ann", until: on(117) })
+  expect registry.holder(oak) is none and registry.free_at(oak, on(100)) == on(117)
+  expect registry.claim("bob", oak, on(117) - 1us) fails :resting_until(on(117))
+
+  registry.claim("bob", oak, on(117))
+  expect registry.claim("ann", oak, on(117)) fails :taken
+}
+
+test "the last owner can reclaim a name at any time in its rest" {
+  var registry = with_oak_resting()
+  registry.claim("ann", oak, each(on(100), on(110), on(117) - 1us))
+  expect registry.claim("bob", oak, on(500)) fails :taken
+}
+
+test "a name that's released before it was claimed still rests" {
+  var registry = Registry.new()
+  registry.claim("ann", oak, on(1_000_000))
+  expect registry.release("ann", oak, on(10)) == on(17)
+}
+
+test "a refusal can be shown to the owner" {
+  expect "{Refusal.resting_until(on(1))}" == "that name is resting until 1970-01-02T00:00:00.000Z"
+}
