@@ -23,6 +23,7 @@ pub type Refusal =
   | already_yours
   | resting_until(Moment)  // The name is resting for someone else.
   | not_yours              // The owner doesn't hold the name that they're giving up.
+  | no_room_until(Moment)  // The owner is at the cap, until the first of their rests ends.
 
 pub Refusal is Shown {
   fn text(self) -> Text {
@@ -31,6 +32,7 @@ pub Refusal is Shown {
       :already_yours => "you already hold that name"
       :resting_until(until) => "that name is resting until {until}"
       :not_yours => "you don't hold that name"
+      :no_room_until(until) => "you have too many names resting, until {until}"
     }
   }
 }
@@ -38,17 +40,22 @@ pub Refusal is Shown {
 data Hold { owner: Text, since: Moment }
 data Rest { last_owner: Text, until: Moment }
 
-// A rest stays here after it has ended, until something replaces it.
+// A rest stays here after it has ended, until it's replaced or its owner needs the room.
 type Entry = held(Hold) | released(Rest)
 
-// Each name has one entry, so it can't have two owners.
-pub type Registry { pub readonly policy: Policy, entries: Map<Name, Entry> }
+pub type Registry {
+  pub readonly policy: Policy,
+  // Each name has one entry, so it can't have two owners.
+  entries: Map<Name, Entry>,
+  // The names whose entries are rests, by their last owner.
+  released_by: Map<Text, Set<Name>>,
+}
 
 pub fn Registry.new(policy: Policy = Policy {}) -> Registry {
   claim result.policy == policy
   claim every name: Name, now: Moment { result.status(name, now) is :free }
 
-  Registry { policy, entries: Map() }
+  Registry { policy, entries: Map(), released_by: Map() }
 }
 
 pub fn Registry.status(self, name: Name, now: Moment) -> Status {
@@ -75,6 +82,12 @@ pub fn Registry.free_at(self, name: Name, now: Moment) -> Moment? {
   }
 }
 
+// Returns the names that are resting for an owner, in no particular order.
+pub fn Registry.resting_names(self, owner: Str, now: Moment) -> List<Name> {
+  released = @released_by.get(owner) else return []
+  released.keys().filter(name => now < @rest_of(name).until)
+}
+
 // Returns why an owner can't have a name, or none if they can.
 pub fn Registry.claim_refusal(self, owner: Str, name: Name, now: Moment) -> Refusal? {
   match @status(name, now) {
@@ -87,16 +100,54 @@ pub fn Registry.claim_refusal(self, owner: Str, name: Name, now: Moment) -> Refu
 // Gives an owner a name that's free, or one of their own that's resting.
 pub fn Registry.claim(edit self, owner: Str, name: Name, now: Moment) fails Refusal {
   if @claim_refusal(owner, name, now) is some(refusal) { fail refusal }
-  @entries[name] = :held(Hold { owner, since: now })
+  @start_hold(owner, name, now)
 }
 
 // Gives up a name, and returns when its rest is due to end.
 pub fn Registry.release(edit self, owner: Str, name: Name, now: Moment) -> Moment fails Refusal {
-  some(:held(hold)) = @entries.get(name) else fail :not_yours
-  if hold.owner != owner { fail :not_yours }
+  if @holder(name) != owner { fail :not_yours }
+  @make_room(owner, now)
+  @start_rest(name, now)
+}
+
+fn Registry.start_hold(edit self, owner: Str, name: Name, now: Moment) {
+  @forget_rest(name)
+  @entries[name] = :held(Hold { owner, since: now })
+}
+
+// Returns when the rest is due to end.
+fn Registry.start_rest(edit self, name: Name, now: Moment) -> Moment {
+  some(:held(hold)) = @entries.get(name) else panic("the name is held")
 
   // If the caller's clock has gone back since the claim, the name gets the shortest rest.
   until = now + @policy.earned_rest(max(now - hold.since, 0s))
-  @entries[name] = :released(Rest { last_owner: owner, until })
+  @released_by.get_or_insert(hold.owner, Set()).add(name)
+  @entries[name] = :released(Rest { last_owner: hold.owner, until })
   until
+}
+
+// Makes sure that an owner can have one more rest, by forgetting one that has ended if need be.
+fn Registry.make_room(edit self, owner: Str, now: Moment) fails Refusal {
+  released = @released_by.get(owner) else return
+  if released.size < @policy.max_resting { return }
+
+  names = released.keys()
+  first = names.min_by(name => @rest_of(name).until) else panic("the cap is at least 1")
+  until = @rest_of(first).until
+  if now < until { fail :no_room_until(until) }
+  @forget_rest(first)
+}
+
+// Removes a name's rest, if it has one.
+fn Registry.forget_rest(edit self, name: Name) {
+  some(:released(rest)) = @entries.get(name) else return
+  edit released = @released_by[rest.last_owner]
+  released.swap_remove(name)
+  if released.is_empty() { @released_by.swap_remove(rest.last_owner) }
+  @entries.swap_remove(name)
+}
+
+fn Registry.rest_of(self, name: Name) -> read Rest {
+  some(:released(rest)) = @entries.get(name) else panic("each name in released_by has a rest")
+  rest
 }

@@ -3,6 +3,8 @@ const day = 24h
 fn on(days: Int) -> Moment { Moment.epoch() + day * days }
 
 const oak = Name.exact("oak")
+const elm = Name.exact("elm")
+const ash = Name.exact("ash")
 
 // Ann has held oak for 100 days, so it rests for 17.
 fn with_oak_resting() -> Registry {
@@ -56,4 +58,40 @@ test "a name that's released before it was claimed still rests" {
 
 test "a refusal can be shown to the owner" {
   expect "{Refusal.resting_until(on(1))}" == "that name is resting until 1970-01-02T00:00:00.000Z"
+}
+
+// Ann holds ash, and is at her cap, with oak resting until day 117 and elm until day 108.
+fn at_the_cap() -> Registry {
+  var registry = Registry.new(Policy { max_resting: 2 })
+  registry.claim("ann", oak, on(0))
+  registry.claim("ann", ash, on(0))
+  _ = registry.release("ann", oak, on(100))
+  registry.claim("ann", elm, on(101))
+  _ = registry.release("ann", elm, on(101))
+  registry
+}
+
+test "a release beyond the cap is refused until the first rest ends" {
+  var registry = at_the_cap()
+  expect Set.of(registry.resting_names("ann", on(102))) == Set.of([oak, elm])
+  expect registry.release("ann", ash, on(108) - 1us) fails :no_room_until(on(108))
+  expect registry.holder(ash) == "ann"
+
+  expect registry.resting_names("ann", on(108)) == [oak]
+  _ = registry.release("ann", ash, on(108))
+  expect Set.of(registry.resting_names("ann", on(108))) == Set.of([oak, ash])
+}
+
+test "reclaiming a name makes room" {
+  var registry = at_the_cap()
+  registry.claim("ann", oak, on(102))
+  _ = registry.release("ann", ash, on(102))
+}
+
+test "each owner has a cap of their own" {
+  var registry = at_the_cap()
+  registry.claim("bob", elm, on(108))
+  _ = registry.release("bob", elm, on(108))
+  expect registry.resting_names("bob", on(108)) == [elm]
+  expect registry.resting_names("ann", on(108)) == [oak]
 }

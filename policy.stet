@@ -9,7 +9,9 @@ pub data Policy {
   earned_percent: Size = 10,
   // Holding a name earns no rest longer than this.
   longest_earned_rest: Duration = day * 90,
-} where 0s < shortest_rest <= longest_earned_rest
+  // How many names one owner may have resting at once.
+  max_resting: Int = 5,
+} where 0s < shortest_rest <= longest_earned_rest and max_resting >= 1
 
 // Returns how long a name rests if nobody looks it up.
 pub fn Policy.earned_rest(self, held_for: Duration) -> Duration {
