@@ -14,7 +14,7 @@ pub type Policy = policies.Policy
 pub data Holding { owner: Text, since: Moment }
 
 // A name is free from the moment `until`.
-pub data Resting { last_owner: Text, until: Moment }
+pub data Resting { last_owner: Text, until: Moment, forwards_to: Name? = none }
 
 pub type Status = free | held(Holding) | resting(Resting)
 
@@ -38,7 +38,13 @@ pub Refusal is Shown {
 }
 
 data Hold { owner: Text, since: Moment }
-data Rest { last_owner: Text, until: Moment }
+
+data Rest {
+  last_owner: Text,
+  until: Moment,
+  // What the name was renamed to. Each later rename updates this, so there's no chain to follow.
+  successor: Name?,
+}
 
 // A rest stays here after it has ended, until it's replaced or its owner needs the room.
 type Entry = held(Hold) | released(Rest)
@@ -62,7 +68,11 @@ pub fn Registry.status(self, name: Name, now: Moment) -> Status {
   match @entries.get(name) {
     some(:held(hold)) => :held(Holding { owner: hold.owner, since: hold.since })
     some(:released(rest)) if now < rest.until => {
-      :resting(Resting { last_owner: rest.last_owner, until: rest.until })
+      :resting(Resting {
+        last_owner: rest.last_owner,
+        until: rest.until,
+        forwards_to: @target(rest),
+      })
     }
     else => :free
   }
@@ -71,6 +81,11 @@ pub fn Registry.status(self, name: Name, now: Moment) -> Status {
 // Returns who holds a name. Nobody holds one that's resting.
 pub fn Registry.holder(self, name: Name) -> Text? {
   if @entries.get(name) is some(:held(hold)) { hold.owner } else { none }
+}
+
+// Returns the name that a resting name's last owner now has in its place, if there is one.
+pub fn Registry.forwards_to(self, name: Name, now: Moment) -> Name? {
+  if @status(name, now) is :resting(resting) { resting.forwards_to } else { none }
 }
 
 // Returns when anyone may take a name, which is `now` if it's free, or none while it's held.
@@ -107,7 +122,23 @@ pub fn Registry.claim(edit self, owner: Str, name: Name, now: Moment) fails Refu
 pub fn Registry.release(edit self, owner: Str, name: Name, now: Moment) -> Moment fails Refusal {
   if @holder(name) != owner { fail :not_yours }
   @make_room(owner, now)
-  @start_rest(name, now)
+  @start_rest(name, none, now)
+}
+
+// Gives up `from` and takes `to`, or else does neither. `from` forwards to `to` while it rests, and
+// so does each name that forwarded to `from`. Returns when its rest is due to end.
+pub fn Registry.rename(edit self, owner: Str, from: Name, to: Name, now: Moment) -> Moment
+    fails Refusal {
+  if @holder(from) != owner { fail :not_yours }
+  if @claim_refusal(owner, to, now) is some(refusal) { fail refusal }
+
+  // Going back to an old name only swaps one rest for another, so it's allowed even at the cap.
+  is_going_back = @entries.get(to) is some(:released(rest)) and rest.last_owner == owner
+  if not is_going_back { @make_room(owner, now) }
+
+  @start_hold(owner, to, now)
+  @redirect(owner, from, to)
+  @start_rest(from, to, now)
 }
 
 fn Registry.start_hold(edit self, owner: Str, name: Name, now: Moment) {
@@ -116,14 +147,22 @@ fn Registry.start_hold(edit self, owner: Str, name: Name, now: Moment) {
 }
 
 // Returns when the rest is due to end.
-fn Registry.start_rest(edit self, name: Name, now: Moment) -> Moment {
+fn Registry.start_rest(edit self, name: Name, take successor: Name?, now: Moment) -> Moment {
   some(:held(hold)) = @entries.get(name) else panic("the name is held")
 
   // If the caller's clock has gone back since the claim, the name gets the shortest rest.
   until = now + @policy.earned_rest(max(now - hold.since, 0s))
   @released_by.get_or_insert(hold.owner, Set()).add(name)
-  @entries[name] = :released(Rest { last_owner: hold.owner, until })
+  @entries[name] = :released(Rest { last_owner: hold.owner, until, successor })
   until
+}
+
+// Points an owner's rests that led to `from` at `to`.
+fn Registry.redirect(edit self, owner: Str, from: Name, to: Name) {
+  released = @released_by.get(owner) else return
+  for name in released {
+    if edit @entries[name] is :released(rest) and rest.successor == from { rest.successor = to }
+  }
 }
 
 // Makes sure that an owner can have one more rest, by forgetting one that has ended if need be.
@@ -145,6 +184,12 @@ fn Registry.forget_rest(edit self, name: Name) {
   released.swap_remove(name)
   if released.is_empty() { @released_by.swap_remove(rest.last_owner) }
   @entries.swap_remove(name)
+}
+
+// A rest only forwards while its owner holds the successor, since they may have released that too.
+fn Registry.target(self, rest: Rest) -> Name? {
+  successor = try rest.successor
+  if @holder(successor) == rest.last_owner { successor } else { none }
 }
 
 fn Registry.rest_of(self, name: Name) -> read Rest {

@@ -5,6 +5,7 @@ fn on(days: Int) -> Moment { Moment.epoch() + day * days }
 const oak = Name.exact("oak")
 const elm = Name.exact("elm")
 const ash = Name.exact("ash")
+const fir = Name.exact("fir")
 
 // Ann has held oak for 100 days, so it rests for 17.
 fn with_oak_resting() -> Registry {
@@ -94,4 +95,73 @@ test "each owner has a cap of their own" {
   _ = registry.release("bob", elm, on(108))
   expect registry.resting_names("bob", on(108)) == [elm]
   expect registry.resting_names("ann", on(108)) == [oak]
+}
+
+// Ann has gone from oak, which rests until day 117, to elm, which rests until day 107, to ash.
+fn renamed_twice() -> Registry {
+  var registry = Registry.new(Policy { max_resting: 2 })
+  registry.claim("ann", oak, on(0))
+  expect registry.rename("ann", oak, elm, on(100)) == on(117)
+  expect registry.rename("ann", elm, ash, on(100)) == on(107)
+  registry
+}
+
+test "forwarding follows later renames, and outlasts the names in between" {
+  var registry = renamed_twice()
+  expect registry.forwards_to(oak, on(100)) == ash and registry.forwards_to(elm, on(100)) == ash
+  expect registry.forwards_to(ash, on(100)) is none
+
+  registry.claim("bob", elm, on(107))
+  _ = registry.rename("bob", elm, fir, on(108))
+  expect registry.forwards_to(oak, on(116)) == ash
+  expect registry.forwards_to(oak, on(117)) is none
+}
+
+test "a rename beyond the cap is refused, and takes nothing" {
+  var registry = renamed_twice()
+  expect registry.rename("ann", ash, fir, on(101)) fails :no_room_until(on(107))
+  expect registry.holder(ash) == "ann" and registry.status(fir, on(101)) == :free
+  _ = registry.rename("ann", ash, fir, on(107))
+  expect registry.forwards_to(oak, on(107)) == fir
+}
+
+test "going back to an old name is allowed at the cap, and makes no loop" {
+  var registry = renamed_twice()
+  _ = registry.rename("ann", ash, oak, on(101))
+  expect registry.forwards_to(ash, on(101)) == oak and registry.forwards_to(elm, on(101)) == oak
+  expect registry.forwards_to(oak, on(101)) is none
+}
+
+test "a rename needs a name of the owner's, and one that they could claim" {
+  var registry = renamed_twice()
+  registry.claim("bob", fir, on(100))
+  expect registry.rename("bob", ash, fir, on(101)) fails :not_yours
+  expect registry.rename("bob", fir, ash, on(101)) fails :taken
+  expect registry.rename("bob", fir, fir, on(101)) fails :already_yours
+  expect registry.rename("bob", fir, oak, on(101)) fails :resting_until(on(117))
+}
+
+test "an old name doesn't lead to whoever takes its successor" {
+  var registry = renamed_twice()
+  expect registry.release("ann", ash, on(107)) == on(107) + day * 77 / 10
+  expect registry.forwards_to(oak, on(107)) is none
+
+  registry.claim("bob", ash, on(115))
+  expect registry.forwards_to(oak, on(115)) is none
+  _ = registry.rename("bob", ash, fir, on(115))
+  expect registry.forwards_to(oak, on(115)) is none
+}
+
+test "forwarding resumes when the owner reclaims the successor" {
+  var registry = renamed_twice()
+  _ = registry.release("ann", ash, on(107))
+  registry.claim("ann", ash, on(108))
+  expect registry.forwards_to(oak, on(108)) == ash
+}
+
+test "a rename leaves the forwarding to an owner's other names alone" {
+  var registry = renamed_twice()
+  registry.claim("ann", elm, on(101))
+  _ = registry.rename("ann", elm, fir, on(101))
+  expect registry.forwards_to(oak, on(101)) == ash and registry.forwards_to(elm, on(101)) == fir
 }
