@@ -41,6 +41,7 @@ data Hold { owner: Text, since: Moment }
 
 data Rest {
   last_owner: Text,
+  since: Moment,
   until: Moment,
   // What the name was renamed to. Each later rename updates this, so there's no chain to follow.
   successor: Name?,
@@ -64,6 +65,7 @@ pub fn Registry.new(policy: Policy = Policy {}) -> Registry {
   Registry { policy, entries: Map(), released_by: Map() }
 }
 
+// Says what state a name is in. Like every query, it doesn't count as a lookup.
 pub fn Registry.status(self, name: Name, now: Moment) -> Status {
   match @entries.get(name) {
     some(:held(hold)) => :held(Holding { owner: hold.owner, since: hold.since })
@@ -141,6 +143,17 @@ pub fn Registry.rename(edit self, owner: Str, from: Name, to: Name, now: Moment)
   @start_rest(from, to, now)
 }
 
+// Call this when something arrives for a name, such as a message or a visit. If the name is
+// resting, it's still in use, so its rest may be extended. Returns its status after that.
+pub fn Registry.look_up(edit self, name: Name, now: Moment) -> Status {
+  if edit @entries.get(name) is some(:released(rest)) and now < rest.until {
+    wanted = min(now + @policy.quiet_period, rest.since + @policy.longest_rest)
+    rest.until = max(rest.until, wanted)
+  }
+
+  @status(name, now)
+}
+
 fn Registry.start_hold(edit self, owner: Str, name: Name, now: Moment) {
   @forget_rest(name)
   @entries[name] = :held(Hold { owner, since: now })
@@ -153,7 +166,7 @@ fn Registry.start_rest(edit self, name: Name, take successor: Name?, now: Moment
   // If the caller's clock has gone back since the claim, the name gets the shortest rest.
   until = now + @policy.earned_rest(max(now - hold.since, 0s))
   @released_by.get_or_insert(hold.owner, Set()).add(name)
-  @entries[name] = :released(Rest { last_owner: hold.owner, until, successor })
+  @entries[name] = :released(Rest { last_owner: hold.owner, since: now, until, successor })
   until
 }
 

@@ -165,3 +165,35 @@ test "a rename leaves the forwarding to an owner's other names alone" {
   _ = registry.rename("ann", elm, fir, on(101))
   expect registry.forwards_to(oak, on(101)) == ash and registry.forwards_to(elm, on(101)) == fir
 }
+
+test "a lookup keeps a name resting for a quiet period" {
+  var registry = with_oak_resting()
+  expect registry.look_up(oak, on(101)) == :resting(Resting { last_owner: "ann", until: on(117) })
+  expect registry.look_up(oak, on(110)) == :resting(Resting { last_owner: "ann", until: on(124) })
+  expect registry.claim("bob", oak, on(117)) fails :resting_until(on(124))
+}
+
+test "a burst of lookups counts as one" {
+  var registry = with_oak_resting()
+  for _ in 0..1000 { _ = registry.look_up(oak, on(110)) }
+  expect registry.free_at(oak, on(110)) == on(124)
+}
+
+test "daily lookups extend a rest to the cap and no further" {
+  var registry = with_oak_resting()
+  for days in 100..280 { expect registry.look_up(oak, on(days)) is :resting(_) }
+  expect registry.free_at(oak, on(279)) == on(280)
+  expect registry.look_up(oak, on(280)) == :free
+}
+
+test "a lookup doesn't revive a rest that has ended, or store an unknown name" {
+  var registry = with_oak_resting()
+  expect registry.look_up(each(oak, elm), on(117)) == :free
+  expect registry == with_oak_resting()
+}
+
+test "an extended rest keeps its place under the cap" {
+  var registry = at_the_cap()
+  _ = registry.look_up(elm, on(107))
+  expect registry.release("ann", ash, on(108)) fails :no_room_until(on(117))
+}

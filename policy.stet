@@ -9,9 +9,16 @@ pub data Policy {
   earned_percent: Size = 10,
   // Holding a name earns no rest longer than this.
   longest_earned_rest: Duration = day * 90,
+  // A lookup keeps a resting name resting for this long afterward. With 0s, lookups do nothing.
+  quiet_period: Duration = day * 14,
+  // No rest is longer than this, however often the name is looked up.
+  longest_rest: Duration = day * 180,
   // How many names one owner may have resting at once.
   max_resting: Int = 5,
-} where 0s < shortest_rest <= longest_earned_rest and max_resting >= 1
+}
+  where 0s < shortest_rest <= longest_earned_rest <= longest_rest
+    and quiet_period >= 0s
+    and max_resting >= 1
 
 // Returns how long a name rests if nobody looks it up.
 pub fn Policy.earned_rest(self, held_for: Duration) -> Duration {

@@ -13,7 +13,13 @@ test "a share of 0 gives every name the same rest" {
 
 test "huge times and shares don't overflow" {
   ages = day * 365 * 30_000
-  patient = Policy { shortest_rest: 1s, earned_percent: 50, longest_earned_rest: ages }
+  patient = Policy {
+    shortest_rest: 1s,
+    earned_percent: 50,
+    longest_earned_rest: ages,
+    longest_rest: ages,
+  }
+
   expect patient.earned_rest(ages) == ages / 2 + 1s
   expect Policy { earned_percent: 1 << 50 }.earned_rest(ages) == day * 90
 }
