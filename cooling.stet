@@ -37,15 +37,22 @@ pub Refusal is Shown {
   }
 }
 
-data Hold { owner: Text, since: Moment }
+data Hold {
+  owner: Text,
+  since: Moment,
+  // The rest that the owner reclaimed the name from. Without it, reclaiming a well-used name and
+  // releasing it again would leave it with the shortest rest.
+  interrupted: Rest?,
+}
 
 data Rest {
   last_owner: Text,
   since: Moment,
   until: Moment,
+  held_for: Duration,
   // What the name was renamed to. Each later rename updates this, so there's no chain to follow.
   successor: Name?,
-}
+} where held_for >= 0s
 
 // A rest stays here after it has ended, until it's replaced or its owner needs the room.
 type Entry = held(Hold) | released(Rest)
@@ -155,19 +162,36 @@ pub fn Registry.look_up(edit self, name: Name, now: Moment) -> Status {
 }
 
 fn Registry.start_hold(edit self, owner: Str, name: Name, now: Moment) {
+  interrupted: Rest? = if @entries.get(name) is some(:released(rest)) and now < rest.until {
+    rest
+  } else {
+    none
+  }
+
   @forget_rest(name)
-  @entries[name] = :held(Hold { owner, since: now })
+  @entries[name] = :held(Hold { owner, since: now, interrupted })
 }
 
 // Returns when the rest is due to end.
 fn Registry.start_rest(edit self, name: Name, take successor: Name?, now: Moment) -> Moment {
   some(:held(hold)) = @entries.get(name) else panic("the name is held")
+  rest = hold.rest(@policy, successor, now)
+  @released_by.get_or_insert(rest.last_owner, Set()).add(name)
+  @entries[name] = :released(rest)
+  rest.until
+}
 
-  // If the caller's clock has gone back since the claim, the name gets the shortest rest.
-  until = now + @policy.earned_rest(max(now - hold.since, 0s))
-  @released_by.get_or_insert(hold.owner, Set()).add(name)
-  @entries[name] = :released(Rest { last_owner: hold.owner, since: now, until, successor })
-  until
+// Returns the rest that follows a hold which ends now.
+fn Hold.rest(self, policy: Policy, take successor: Name?, now: Moment) -> Rest {
+  // If the caller's clock has gone back since the claim, no time counts as having passed.
+  held_for = max(now - @since, 0s) + (@interrupted?.held_for else 0s)
+
+  var until = now + policy.earned_rest(held_for)
+  if @interrupted is some(earlier) {
+    until = max(until, min(earlier.until, now + policy.longest_rest))
+  }
+
+  Rest { last_owner: @owner, since: now, until, held_for, successor }
 }
 
 // Points an owner's rests that led to `from` at `to`.

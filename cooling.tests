@@ -197,3 +197,27 @@ test "an extended rest keeps its place under the cap" {
   _ = registry.look_up(elm, on(107))
   expect registry.release("ann", ash, on(108)) fails :no_room_until(on(117))
 }
+
+test "a reclaimed name keeps the time that it was held before" {
+  var registry = with_oak_resting()
+  registry.claim("ann", oak, on(110))
+  expect registry.release("ann", oak, on(120)) == on(138)
+  registry.claim("ann", oak, on(130))
+  expect registry.release("ann", oak, on(140)) == on(159)
+}
+
+test "reclaiming and releasing doesn't undo what lookups added" {
+  var registry = Registry.new()
+  registry.claim("ann", oak, on(0))
+  _ = registry.release("ann", oak, on(0))
+  _ = registry.look_up(oak, on(6))
+  registry.claim("ann", oak, on(6))
+  expect registry.release("ann", oak, on(6)) == on(20)
+}
+
+test "a name that came free starts afresh, whoever takes it" {
+  var registry = with_oak_resting()
+  owner = each("ann", "bob")
+  registry.claim(owner, oak, on(117))
+  expect registry.release(owner, oak, on(117)) == on(124)
+}
