@@ -54,7 +54,7 @@ data Rest {
   successor: Name?,
 } where held_for >= 0s
 
-// A rest stays here after it has ended, until it's replaced or its owner needs the room.
+// A rest stays here after it has ended, until it's replaced or swept, or its owner needs the room.
 type Entry = held(Hold) | released(Rest)
 
 pub type Registry {
@@ -159,6 +159,14 @@ pub fn Registry.look_up(edit self, name: Name, now: Moment) -> Status {
   }
 
   @status(name, now)
+}
+
+// Forgets the rests that have ended, and returns how many there were. That only saves memory, since
+// a name is free as soon as its rest ends. It visits every name.
+pub fn Registry.sweep(edit self, now: Moment) -> Size {
+  ended = @entries.keys().filter(name => @status(name, now) is :free)
+  for name in ended { @forget_rest(name) }
+  ended.size
 }
 
 fn Registry.start_hold(edit self, owner: Str, name: Name, now: Moment) {

@@ -221,3 +221,23 @@ test "a name that came free starts afresh, whoever takes it" {
   registry.claim(owner, oak, on(117))
   expect registry.release(owner, oak, on(117)) == on(124)
 }
+
+test "a sweep forgets just the rests that have ended" {
+  var registry = renamed_twice()
+  expect registry.sweep(on(107) - 1us) == 0
+  expect registry.sweep(on(107)) == 1
+  expect registry.forwards_to(oak, on(107)) == ash
+
+  expect registry.sweep(on(117)) == 1
+  expect registry.entries.keys() == [ash] and registry.released_by.is_empty()
+}
+
+test "an owner who keeps renaming needs no more memory, even with no sweep" {
+  var registry = Registry.new()
+  registry.claim("ann", Name.exact("0"), on(0))
+  for n in 0..100 {
+    _ = registry.rename("ann", Name.exact("{n}"), Name.exact("{n + 1}"), on(n * 10))
+  }
+
+  expect registry.entries.size == 6
+}
