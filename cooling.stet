@@ -64,6 +64,22 @@ pub type Registry {
   // The names whose entries are rests, by their last owner.
   released_by: Map<Text, Set<Name>>,
 }
+  // The two maps agree.
+  claim every name, entry in @entries {
+    if entry is :released(rest) {
+      @released_by.get(rest.last_owner) is some(released) and released.has(name)
+    }
+  }
+  claim every owner, released in @released_by {
+    every name in released {
+      @entries.get(name) is some(:released(rest)) and rest.last_owner == owner
+    }
+  }
+  // No owner is over the cap, and no rest is too long.
+  claim every _, released in @released_by { released.size <= @policy.max_resting }
+  claim every _, entry in @entries {
+    if entry is :released(rest) { rest.until <= rest.since + @policy.longest_rest }
+  }
 
 pub fn Registry.new(policy: Policy = Policy {}) -> Registry {
   claim result.policy == policy
@@ -108,6 +124,9 @@ pub fn Registry.free_at(self, name: Name, now: Moment) -> Moment? {
 
 // Returns the names that are resting for an owner, in no particular order.
 pub fn Registry.resting_names(self, owner: Str, now: Moment) -> List<Name> {
+  claim result.size <= @policy.max_resting
+  claim every name: Name { result.has(name) == @is_resting_for(owner, name, now) }
+
   released = @released_by.get(owner) else return []
   released.keys().filter(name => now < @rest_of(name).until)
 }
@@ -182,6 +201,8 @@ fn Registry.start_hold(edit self, owner: Str, name: Name, now: Moment) {
 
 // Returns when the rest is due to end.
 fn Registry.start_rest(edit self, name: Name, take successor: Name?, now: Moment) -> Moment {
+  proved require @holder(name) is some(owner) and @has_room(owner)
+
   some(:held(hold)) = @entries.get(name) else panic("the name is held")
   rest = hold.rest(@policy, successor, now)
   @released_by.get_or_insert(rest.last_owner, Set()).add(name)
@@ -204,8 +225,22 @@ fn Hold.rest(self, policy: Policy, take successor: Name?, now: Moment) -> Rest {
 
 // Points an owner's rests that led to `from` at `to`.
 fn Registry.redirect(edit self, owner: Str, from: Name, to: Name) {
+  claim identical(self, Registry { ..old self, entries: @entries })
+  claim every name: Name {
+    @entries.get(name) == redirected((old @entries).get(name), owner, from, to)
+  }
+
   released = @released_by.get(owner) else return
   for name in released {
+    invariant every other: Name {
+      @entries.get(other)
+        == if _rest.has(other) {
+          (old @entries).get(other)
+        } else {
+          redirected((old @entries).get(other), owner, from, to)
+        }
+    }
+
     if edit @entries[name] is :released(rest) and rest.successor == from { rest.successor = to }
   }
 }
@@ -240,4 +275,22 @@ fn Registry.target(self, rest: Rest) -> Name? {
 fn Registry.rest_of(self, name: Name) -> read Rest {
   some(:released(rest)) = @entries.get(name) else panic("each name in released_by has a rest")
   rest
+}
+
+// The claims above are written in terms of these definitions.
+
+pub spec fn Registry.is_resting_for(self, owner: Str, name: Name, now: Moment) -> Bool {
+  @status(name, now) is :resting(resting) and resting.last_owner == owner
+}
+
+spec fn Registry.has_room(self, owner: Str) -> Bool {
+  if @released_by.get(owner) is some(released) { released.size < @policy.max_resting } else { true }
+}
+
+spec fn redirected(entry: Entry?, owner: Str, from: Name, to: Name) -> Entry? {
+  if entry is some(:released(rest)) and rest.last_owner == owner and rest.successor == from {
+    Entry.released(Rest { ..rest, successor: to })
+  } else {
+    entry
+  }
 }
