@@ -4,6 +4,8 @@
 
 pub module
 
+must not panic
+
 import ./name as names
 import ./policy as policies
 
@@ -105,11 +107,19 @@ pub fn Registry.status(self, name: Name, now: Moment) -> Status {
 
 // Returns who holds a name. Nobody holds one that's resting.
 pub fn Registry.holder(self, name: Name) -> Text? {
+  claim every now: Moment {
+    if @status(name, now) is :held(holding) { result == holding.owner } else { result is none }
+  }
+
   if @entries.get(name) is some(:held(hold)) { hold.owner } else { none }
 }
 
 // Returns the name that a resting name's last owner now has in its place, if there is one.
 pub fn Registry.forwards_to(self, name: Name, now: Moment) -> Name? {
+  claim if result is some(target) {
+    @holder(target) is some(owner) and @is_resting_for(owner, name, now)
+  }
+
   if @status(name, now) is :resting(resting) { resting.forwards_to } else { none }
 }
 
@@ -126,9 +136,17 @@ pub fn Registry.free_at(self, name: Name, now: Moment) -> Moment? {
 pub fn Registry.resting_names(self, owner: Str, now: Moment) -> List<Name> {
   claim result.size <= @policy.max_resting
   claim every name: Name { result.has(name) == @is_resting_for(owner, name, now) }
+  claim every i in 0..result.size {
+    every j in 0..i { result[i] != result[j] }
+  }
+
+  // The owner is at the cap just when they have no room, and none of their rests has ended.
+  claim (result.size >= @policy.max_resting)
+    == (not @has_room(owner)
+      and every name in @released_by[owner] { @status(name, now) is :resting(_) })
 
   released = @released_by.get(owner) else return []
-  released.keys().filter(name => now < @rest_of(name).until)
+  released.keys().filter(name => @status(name, now) is :resting(_))
 }
 
 // Returns why an owner can't have a name, or none if they can.
@@ -142,12 +160,29 @@ pub fn Registry.claim_refusal(self, owner: Str, name: Name, now: Moment) -> Refu
 
 // Gives an owner a name that's free, or one of their own that's resting.
 pub fn Registry.claim(edit self, owner: Str, name: Name, now: Moment) fails Refusal {
+  claim succeeds == (old self).is_open_to(owner, name, now)
+  claim if succeeds { @holder(name) == owner } else { identical(self, old self) }
+  claim every other: Name {
+    other == name or is_undisturbed(old self, self, owner, other, now)
+  }
+
   if @claim_refusal(owner, name, now) is some(refusal) { fail refusal }
   @start_hold(owner, name, now)
 }
 
 // Gives up a name, and returns when its rest is due to end.
 pub fn Registry.release(edit self, owner: Str, name: Name, now: Moment) -> Moment fails Refusal {
+  claim succeeds == ((old self).holder(name) == owner and not (old self).is_at_cap(owner, now))
+  claim if succeeds {
+    has_begun_rest(old self, self, name, now, result) and @forwards_to(name, now) is none
+  } else {
+    identical(self, old self)
+  }
+
+  claim every other: Name {
+    other == name or is_undisturbed(old self, self, owner, other, now)
+  }
+
   if @holder(name) != owner { fail :not_yours }
   @make_room(owner, now)
   @start_rest(name, none, now)
@@ -157,6 +192,27 @@ pub fn Registry.release(edit self, owner: Str, name: Name, now: Moment) -> Momen
 // so does each name that forwarded to `from`. Returns when its rest is due to end.
 pub fn Registry.rename(edit self, owner: Str, from: Name, to: Name, now: Moment) -> Moment
     fails Refusal {
+  claim succeeds
+    == ((old self).holder(from) == owner
+      and (old self).is_open_to(owner, to, now)
+      and ((old self).is_resting_for(owner, to, now) or not (old self).is_at_cap(owner, now)))
+  claim if succeeds {
+    @holder(to) == owner and has_begun_rest(old self, self, from, now, result)
+  } else {
+    identical(self, old self)
+  }
+
+  claim if succeeds and now < result { @forwards_to(from, now) == to }
+  claim every other: Name {
+    other == from or other == to or is_undisturbed(old self, self, owner, other, now)
+  }
+
+  claim every other: Name {
+    if succeeds and other != to and (old self).forwards_to(other, now) is some(target) {
+      @forwards_to(other, now) == if target == from { to } else { target }
+    }
+  }
+
   if @holder(from) != owner { fail :not_yours }
   if @claim_refusal(owner, to, now) is some(refusal) { fail refusal }
 
@@ -172,6 +228,20 @@ pub fn Registry.rename(edit self, owner: Str, from: Name, to: Name, now: Moment)
 // Call this when something arrives for a name, such as a message or a visit. If the name is
 // resting, it's still in use, so its rest may be extended. Returns its status after that.
 pub fn Registry.look_up(edit self, name: Name, now: Moment) -> Status {
+  claim result == @status(name, now) and @latest_end(name) == (old self).latest_end(name)
+  claim every other: Name, time: Moment {
+    other == name or @status(other, time) == (old self).status(other, time)
+  }
+
+  claim if (old self).status(name, now) is :resting(before) {
+    result is :resting(after)
+      and after == Resting { ..before, until: after.until }
+      and before.until <= after.until <= max(before.until, now + @policy.quiet_period)
+      and after.until >= min(now + @policy.quiet_period, @latest_end(name) else now)
+  } else {
+    self == old self
+  }
+
   if edit @entries.get(name) is some(:released(rest)) and now < rest.until {
     wanted = min(now + @policy.quiet_period, rest.since + @policy.longest_rest)
     rest.until = max(rest.until, wanted)
@@ -183,12 +253,26 @@ pub fn Registry.look_up(edit self, name: Name, now: Moment) -> Status {
 // Forgets the rests that have ended, and returns how many there were. That only saves memory, since
 // a name is free as soon as its rest ends. It visits every name.
 pub fn Registry.sweep(edit self, now: Moment) -> Size {
+  claim every name: Name, later: Moment {
+    if later >= now { @status(name, later) == (old self).status(name, later) }
+  }
+
   ended = @entries.keys().filter(name => @status(name, now) is :free)
   for name in ended { @forget_rest(name) }
   ended.size
 }
 
 fn Registry.start_hold(edit self, owner: Str, name: Name, now: Moment) {
+  claim @policy == old @policy and @holder(name) == owner
+  claim every other: Name {
+    other == name or @entries.get(other) == (old @entries).get(other)
+  }
+
+  claim if (old self).has_room(owner)
+      or (old @entries).get(name) is some(:released(rest)) and rest.last_owner == owner {
+    @has_room(owner)
+  }
+
   interrupted: Rest? = if @entries.get(name) is some(:released(rest)) and now < rest.until {
     rest
   } else {
@@ -202,6 +286,15 @@ fn Registry.start_hold(edit self, owner: Str, name: Name, now: Moment) {
 // Returns when the rest is due to end.
 fn Registry.start_rest(edit self, name: Name, take successor: Name?, now: Moment) -> Moment {
   proved require @holder(name) is some(owner) and @has_room(owner)
+
+  claim @policy == old @policy and has_begun_rest(old self, self, name, now, result)
+  claim @entries.get(name) is some(:released(begun))
+    and begun.successor == old successor
+    and begun.until == result
+    and begun.last_owner == (old self).holder(name)
+  claim every other: Name {
+    other == name or @entries.get(other) == (old @entries).get(other)
+  }
 
   some(:held(hold)) = @entries.get(name) else panic("the name is held")
   rest = hold.rest(@policy, successor, now)
@@ -247,12 +340,22 @@ fn Registry.redirect(edit self, owner: Str, from: Name, to: Name) {
 
 // Makes sure that an owner can have one more rest, by forgetting one that has ended if need be.
 fn Registry.make_room(edit self, owner: Str, now: Moment) fails Refusal {
+  claim fails == (old self).is_at_cap(owner, now)
+  claim if succeeds {
+    @policy == old @policy and @has_room(owner)
+  } else {
+    identical(self, old self)
+  }
+
+  claim every name: Name {
+    @entries.get(name) == (old @entries).get(name)
+      or (not @entries.has(name) and (old self).status(name, now) is :free)
+  }
+
   released = @released_by.get(owner) else return
   if released.size < @policy.max_resting { return }
 
-  names = released.keys()
-  first = names.min_by(name => @rest_of(name).until) else panic("the cap is at least 1")
-  until = @rest_of(first).until
+  (first, until) = @first_to_end(released) else panic("the cap is at least 1")
   if now < until { fail :no_room_until(until) }
   @forget_rest(first)
 }
@@ -272,15 +375,85 @@ fn Registry.target(self, rest: Rest) -> Name? {
   if @holder(successor) == rest.last_owner { successor } else { none }
 }
 
-fn Registry.rest_of(self, name: Name) -> read Rest {
-  some(:released(rest)) = @entries.get(name) else panic("each name in released_by has a rest")
-  rest
+// Returns the name whose rest ends first, and when.
+fn Registry.first_to_end(self, released: Set<Name>) -> (Name, Moment)? {
+  proved require every name in released { @entries.get(name) is some(:released(_)) }
+
+  claim (result is none) == released.is_empty()
+  claim if result is some((first, until)) {
+    released.has(first)
+      and @entries.get(first) is some(:released(earliest))
+      and earliest.until == until
+      and every name in released {
+        @entries.get(name) is some(:released(rest)) and until <= rest.until
+      }
+  }
+
+  var first: (Name, Moment)? = none
+  for name in released {
+    :released(rest) = @entries[name] else panic("the name was released")
+    if first is some((_, until)) and until <= rest.until { continue }
+    first = (name, rest.until)
+  }
+
+  first
 }
 
 // The claims above are written in terms of these definitions.
 
 pub spec fn Registry.is_resting_for(self, owner: Str, name: Name, now: Moment) -> Bool {
   @status(name, now) is :resting(resting) and resting.last_owner == owner
+}
+
+pub spec fn Registry.is_open_to(self, owner: Str, name: Name, now: Moment) -> Bool {
+  @status(name, now) is :free or @is_resting_for(owner, name, now)
+}
+
+pub spec fn Registry.is_at_cap(self, owner: Str, now: Moment) -> Bool {
+  @resting_names(owner, now).size >= @policy.max_resting
+}
+
+// A name that was held is now resting for its holder, for at least as long as it earned.
+pub spec fn has_begun_rest(
+  before: Registry,
+  after: Registry,
+  name: Name,
+  now: Moment,
+  until: Moment,
+) -> Bool {
+  before.status(name, now) is :held(holding)
+    and after.free_at(name, now) == until
+    and after.latest_end(name) == now + before.policy.longest_rest
+    and (until == now or after.is_resting_for(holding.owner, name, now))
+    and now + before.policy.earned_rest(max(now - holding.since, 0s))
+      <= until
+      <= now + before.policy.longest_rest
+}
+
+// From now on, a name's status is what it would have been without an owner's call, except that the
+// owner's own resting names may forward somewhere else.
+pub spec fn is_undisturbed(
+  before: Registry,
+  after: Registry,
+  owner: Str,
+  name: Name,
+  now: Moment,
+) -> Bool {
+  every later: Moment {
+    if later < now {
+      true
+    } else if before.is_resting_for(owner, name, later) {
+      after.is_resting_for(owner, name, later)
+        and after.free_at(name, later) == before.free_at(name, later)
+    } else {
+      after.status(name, later) == before.status(name, later)
+    }
+  }
+}
+
+// The moment beyond which no lookup can extend a name's rest.
+pub spec fn Registry.latest_end(self, name: Name) -> Moment? {
+  if @entries.get(name) is some(:released(rest)) { rest.since + @policy.longest_rest } else { none }
 }
 
 spec fn Registry.has_room(self, owner: Str) -> Bool {
