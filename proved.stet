@@ -1,0 +1,97 @@
+// Rules about several calls, each stated as a harm that never happens. Users can't import this.
+import ./cooling { Name, Registry }
+
+pub type Action = take_name(Name) | release(Name) | rename(Name, Name) | look_up(Name) | sweep
+pub data Call { caller: Text, action: Action, now: Moment }
+
+// Whatever other people do up to `later`, in any order, an owner's name is as safe then as it would
+// have been without them.
+pub fn others_act(edit registry: Registry, owner: Str, name: Name, later: Moment, calls: [Call]) {
+  claim is_no_worse(old registry, registry, owner, name, later)
+
+  for call in calls {
+    invariant is_no_worse(old registry, registry, owner, name, later)
+
+    if call.caller != owner and call.now <= later { make(edit registry, call, owner, name, later) }
+  }
+}
+
+fn make(edit registry: Registry, call: Call, owner: Str, name: Name, later: Moment) {
+  proved require call.caller != owner and call.now <= later
+
+  claim is_no_worse(old registry, registry, owner, name, later)
+
+  match call.action {
+    :take_name(wanted) => registry.claim(call.caller, wanted, call.now) catch _ {}
+    :release(unwanted) => _ = registry.release(call.caller, unwanted, call.now) catch _ { return }
+    :rename(from, to) => _ = registry.rename(call.caller, from, to, call.now) catch _ { return }
+    :look_up(sought) => _ = registry.look_up(sought, call.now)
+    :sweep => _ = registry.sweep(call.now)
+  }
+}
+
+// A name that was the owner's still is. One that was resting for them still is, for no less time,
+// and it forwards to the same place.
+spec fn is_no_worse(
+  before: Registry,
+  after: Registry,
+  owner: Str,
+  name: Name,
+  time: Moment,
+) -> Bool {
+  match before.status(name, time) {
+    :held(holding) if holding.owner == owner => after.holder(name) == owner
+    :resting(was) if was.last_owner == owner => {
+      after.status(name, time) is :resting(resting)
+        and resting.last_owner == owner
+        and resting.until >= was.until
+        and resting.forwards_to == was.forwards_to
+    }
+    else => true
+  }
+}
+
+// Nobody can keep a name out of use by looking it up.
+pub fn release_then_look_up(
+  edit registry: Registry,
+  owner: Str,
+  name: Name,
+  now: Moment,
+  lookups: [Moment],
+) {
+  claim if succeeds {
+    registry.status(name, now + (old registry).policy.longest_rest) is :free
+  }
+
+  _ = registry.release(owner, name, now)
+  for time in lookups {
+    invariant registry.latest_end(name) == now + (old registry).policy.longest_rest
+
+    _ = registry.look_up(name, time)
+  }
+}
+
+// An owner who releases a name by mistake can have it back at any time in the shortest rest.
+pub fn release_then_reclaim(
+  edit registry: Registry,
+  owner: Str,
+  name: Name,
+  now: Moment,
+  later: Moment,
+  calls: [Call],
+) -> Bool {
+  require now <= later < now + registry.policy.shortest_rest
+
+  claim if succeeds { result and registry.holder(name) == owner }
+
+  _ = registry.release(owner, name, now)
+  others_act(edit registry, owner, name, later, calls)
+  registry.claim(owner, name, later) catch _ { return false }
+  true
+}
+
+pub proof fn forwarding_never_loops(registry: Registry, name: Name, now: Moment) {
+  claim if registry.forwards_to(name, now) is some(target) {
+    target != name and registry.forwards_to(target, now) is none
+  }
+}
