@@ -6,6 +6,7 @@ pub module
 
 must not panic
 
+import bytes { Bytes }
 import ./name as names
 import ./policy as policies
 
@@ -82,6 +83,9 @@ pub type Registry {
   claim every _, entry in @entries {
     if entry is :released(rest) { rest.until <= rest.since + @policy.longest_rest }
   }
+
+// Rests outlast processes, so a registry can be saved. Reading one back tests the claims above.
+pub Registry is Bytes
 
 pub fn Registry.new(policy: Policy = Policy {}) -> Registry {
   claim result.policy == policy

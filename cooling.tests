@@ -1,3 +1,5 @@
+import bytes
+
 const day = 24h
 
 fn on(days: Int) -> Moment { Moment.epoch() + day * days }
@@ -240,4 +242,24 @@ test "an owner who keeps renaming needs no more memory, even with no sweep" {
   }
 
   expect registry.entries.size == 6
+}
+
+test "a saved registry carries on where it left off" {
+  var registry =
+    bytes.try_decode<Registry>(bytes.encode(renamed_twice())) else panic("it reads back")
+  expect registry == renamed_twice()
+  expect registry.forwards_to(oak, on(101)) == ash
+  expect registry.claim("bob", oak, on(101)) fails :resting_until(on(117))
+  expect registry.rename("ann", ash, fir, on(101)) fails :no_room_until(on(107))
+}
+
+test "saved bytes that are cut short aren't read" {
+  saved = bytes.encode(renamed_twice())
+  for size in 0..saved.size { expect bytes.try_decode<Registry>(saved[..size]) is none }
+}
+
+test "saved bytes whose two maps disagree aren't read" {
+  var saved = bytes.encode(with_oak_resting())
+  saved[saved.find_bytes("ann") else panic("the owner is saved")] = 'A'
+  expect bytes.try_decode<Registry>(saved) is none
 }

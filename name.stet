@@ -1,12 +1,13 @@
 // A name, in the one spelling by which a registry knows it.
 
+import bytes { Bytes }
 import unicode
 
 // Only the two functions below make one, so a caller has to decide whether case matters. Otherwise
 // someone could take "Ann" while "ann" rests. Use the same one for all of a registry's names.
 pub type Name { pub readonly text: Text }
 
-pub Name is Equal
+pub Name is Equal, Bytes
 
 pub Name is Shown {
   fn text(self) -> Text { @text }
