@@ -263,3 +263,28 @@ test "saved bytes whose two maps disagree aren't read" {
   saved[saved.find_bytes("ann") else panic("the owner is saved")] = 'A'
   expect bytes.try_decode<Registry>(saved) is none
 }
+
+test "a lookup that arrives late doesn't shorten a rest" {
+  var registry = with_oak_resting()
+  _ = registry.look_up(oak, on(115))
+  _ = registry.look_up(oak, each(on(110), on(-1000)))
+  expect registry.free_at(oak, on(115)) == on(129)
+}
+
+test "a wrong date far in the future doesn't stay with a name that's reclaimed" {
+  var registry = with_oak_resting()
+  registry.claim("bob", elm, on(1_000_000))
+  _ = registry.release("bob", elm, on(1_000_000))
+  expect registry.free_at(oak, on(101)) == on(117)
+
+  registry.claim("bob", elm, on(101))
+  expect registry.release("bob", elm, on(101)) == on(281)
+}
+
+test "two rests that end together make room for two more" {
+  var registry = Registry.new(Policy { max_resting: 2 })
+  for name in [oak, elm, ash, fir] { registry.claim("ann", name, on(0)) }
+  for name in [oak, elm] { _ = registry.release("ann", name, on(0)) }
+  expect registry.release("ann", ash, on(6)) fails :no_room_until(on(7))
+  for name in [ash, fir] { _ = registry.release("ann", name, on(7)) }
+}
