@@ -10,8 +10,6 @@ pub fn others_act(edit registry: Registry, owner: Str, name: Name, later: Moment
   claim is_no_worse(old registry, registry, owner, name, later)
 
   for call in calls {
-    invariant is_no_worse(old registry, registry, owner, name, later)
-
     if call.caller != owner and call.now <= later { make(edit registry, call, owner, name, later) }
   }
 }
