@@ -129,6 +129,13 @@ pub fn Registry.forwards_to(self, name: Name, now: Moment) -> Name? {
 
 // Returns when anyone may take a name, which is `now` if it's free, or none while it's held.
 pub fn Registry.free_at(self, name: Name, now: Moment) -> Moment? {
+  claim (result is none) == (@holder(name) is not none)
+  claim if result is some(time) {
+    time >= now and every later: Moment {
+      later < now or (@status(name, later) is :free) == (later >= time)
+    }
+  }
+
   match @status(name, now) {
     :free => now
     :held(_) => none
@@ -165,7 +172,7 @@ pub fn Registry.claim_refusal(self, owner: Str, name: Name, now: Moment) -> Refu
 // Gives an owner a name that's free, or one of their own that's resting.
 pub fn Registry.claim(edit self, owner: Str, name: Name, now: Moment) fails Refusal {
   claim succeeds == (old self).is_open_to(owner, name, now)
-  claim if succeeds { @holder(name) == owner } else { identical(self, old self) }
+  claim if succeeds { @is_held_since(owner, name, now) } else { identical(self, old self) }
   claim every other: Name {
     other == name or is_undisturbed(old self, self, owner, other, now)
   }
@@ -201,7 +208,7 @@ pub fn Registry.rename(edit self, owner: Str, from: Name, to: Name, now: Moment)
       and (old self).is_open_to(owner, to, now)
       and ((old self).is_resting_for(owner, to, now) or not (old self).is_at_cap(owner, now)))
   claim if succeeds {
-    @holder(to) == owner and has_begun_rest(old self, self, from, now, result)
+    @is_held_since(owner, to, now) and has_begun_rest(old self, self, from, now, result)
   } else {
     identical(self, old self)
   }
@@ -257,17 +264,28 @@ pub fn Registry.look_up(edit self, name: Name, now: Moment) -> Status {
 // Forgets the rests that have ended, and returns how many there were. That only saves memory, since
 // a name is free as soon as its rest ends. It visits every name.
 pub fn Registry.sweep(edit self, now: Moment) -> Size {
+  claim every name: Name {
+    @entries.has(name) == ((old self).status(name, now) is not :free)
+  }
+
   claim every name: Name, later: Moment {
     if later >= now { @status(name, later) == (old self).status(name, later) }
   }
 
   ended = @entries.keys().filter(name => @status(name, now) is :free)
-  for name in ended { @forget_rest(name) }
+  for at, name in ended {
+    invariant every other: Name {
+      @entries.get(other) == if ended[..at].has(other) { none } else { (old @entries).get(other) }
+    }
+
+    @forget_rest(name)
+  }
+
   ended.size
 }
 
 fn Registry.start_hold(edit self, owner: Str, name: Name, now: Moment) {
-  claim @policy == old @policy and @holder(name) == owner
+  claim @policy == old @policy and @is_held_since(owner, name, now)
   claim every other: Name {
     other == name or @entries.get(other) == (old @entries).get(other)
   }
@@ -407,6 +425,10 @@ fn Registry.first_to_end(self, released: Set<Name>) -> (Name, Moment)? {
 
 pub spec fn Registry.is_resting_for(self, owner: Str, name: Name, now: Moment) -> Bool {
   @status(name, now) is :resting(resting) and resting.last_owner == owner
+}
+
+pub spec fn Registry.is_held_since(self, owner: Str, name: Name, since: Moment) -> Bool {
+  @status(name, since) is :held(holding) and holding.owner == owner and holding.since == since
 }
 
 pub spec fn Registry.is_open_to(self, owner: Str, name: Name, now: Moment) -> Bool {
