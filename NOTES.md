@@ -13,3 +13,15 @@
 5. My old name forwards to the name that I have now, through all my later renames. It never leads to someone else's name, or round in a loop.
 6. No owner has more resting names than the cap.
 7. A request that's refused changes nothing.
+
+## Other rules
+- A name is free from the very moment that its rest ends, and stops forwarding then. A lookup after that doesn't revive it.
+- Renaming back to one of your resting names is allowed at the cap, since it only swaps one rest for another.
+- Claiming a name that you hold is refused, and so is renaming to one, even the same one in another case.
+- If a rename has several faults, the refusal is about the old name first, then the new one, and then the cap.
+- A reclaimed name keeps the time that it was held before, and its next rest ends no earlier than the one that was interrupted, within the longest rest. A name that came free starts afresh, even for its last owner.
+- Time held belongs to a name, so a rename doesn't carry it to the new one.
+- If you release the name that an old one forwards to, the old one keeps resting but forwards nowhere. It forwards again if you get that name back.
+- Times needn't arrive in order, and the registry keeps no clock, so one wrong time doesn't affect later calls about other owners' names. But a claim or a sweep that's dated too late treats rests as over. A release that's dated before its claim counts no time as held.
+- The registry keeps no history. A query about an earlier time sees today's holders, and not the rests that have been forgotten.
+- Time ends about 18,000 years after 1970, and so does any rest that would run past that.
