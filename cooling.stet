@@ -83,6 +83,8 @@ pub type Registry {
   claim every _, entry in @entries {
     if entry is :released(rest) { rest.until <= rest.since + @policy.longest_rest }
   }
+  // So that no call can meet those limits by moving them.
+  claim every pub method { @policy == old @policy }
 
 // Rests outlast processes, so a registry can be saved. Reading one back tests the claims above.
 pub Registry is Bytes
@@ -177,6 +179,8 @@ pub fn Registry.claim(edit self, owner: Str, name: Name, now: Moment) fails Refu
     other == name or is_undisturbed(old self, self, owner, other, now)
   }
 
+  claim every other: Name { other == name or is_untouched(old self, self, other) }
+
   if @claim_refusal(owner, name, now) is some(refusal) { fail refusal }
   @start_hold(owner, name, now)
 }
@@ -192,6 +196,12 @@ pub fn Registry.release(edit self, owner: Str, name: Name, now: Moment) -> Momen
 
   claim every other: Name {
     other == name or is_undisturbed(old self, self, owner, other, now)
+  }
+
+  claim every other: Name {
+    other == name
+      or is_untouched(old self, self, other)
+      or has_made_room(old self, self, owner, other, now)
   }
 
   if @holder(name) != owner { fail :not_yours }
@@ -224,6 +234,14 @@ pub fn Registry.rename(edit self, owner: Str, from: Name, to: Name, now: Moment)
     }
   }
 
+  claim every other: Name {
+    fails
+      or other == from
+      or other == to
+      or is_redirected(old self, self, owner, other, from, to)
+      or has_made_room(old self, self, owner, other, now)
+  }
+
   if @holder(from) != owner { fail :not_yours }
   if @claim_refusal(owner, to, now) is some(refusal) { fail refusal }
 
@@ -243,6 +261,8 @@ pub fn Registry.look_up(edit self, name: Name, now: Moment) -> Status {
   claim every other: Name, time: Moment {
     other == name or @status(other, time) == (old self).status(other, time)
   }
+
+  claim every other: Name { other == name or is_untouched(old self, self, other) }
 
   claim if (old self).status(name, now) is :resting(before) {
     result is :resting(after)
@@ -270,6 +290,10 @@ pub fn Registry.sweep(edit self, now: Moment) -> Size {
 
   claim every name: Name, later: Moment {
     if later >= now { @status(name, later) == (old self).status(name, later) }
+  }
+
+  claim every name: Name {
+    (old self).status(name, now) is :free or is_untouched(old self, self, name)
   }
 
   ended = @entries.keys().filter(name => @status(name, now) is :free)
@@ -370,8 +394,7 @@ fn Registry.make_room(edit self, owner: Str, now: Moment) fails Refusal {
   }
 
   claim every name: Name {
-    @entries.get(name) == (old @entries).get(name)
-      or (not @entries.has(name) and (old self).status(name, now) is :free)
+    is_untouched(old self, self, name) or has_made_room(old self, self, owner, name, now)
   }
 
   released = @released_by.get(owner) else return
@@ -475,6 +498,44 @@ pub spec fn is_undisturbed(
       after.status(name, later) == before.status(name, later)
     }
   }
+}
+
+// All that's stored about a name is as it was, including what no query shows yet.
+pub spec fn is_untouched(before: Registry, after: Registry, name: Name) -> Bool {
+  after.entries.get(name) == before.entries.get(name)
+}
+
+// The same, except that an owner's rest that led to `from` now leads to `to`.
+pub spec fn is_redirected(
+  before: Registry,
+  after: Registry,
+  owner: Str,
+  name: Name,
+  from: Name,
+  to: Name,
+) -> Bool {
+  after.entries.get(name) == redirected(before.entries.get(name), owner, from, to)
+}
+
+// An owner had no room for another rest, so the first of theirs to end, which had ended by `now`,
+// has been forgotten. It's the only way that a call about one name can free another.
+pub spec fn has_made_room(
+  before: Registry,
+  after: Registry,
+  owner: Str,
+  name: Name,
+  now: Moment,
+) -> Bool {
+  before.entries.get(name) is some(:released(rest))
+    and rest.last_owner == owner
+    and rest.until <= now
+    and not before.has_room(owner)
+    and not after.entries.has(name)
+    and every other: Name {
+      if before.entries.get(other) is some(:released(another)) and another.last_owner == owner {
+        rest.until <= another.until and (other == name or after.entries.has(other))
+      }
+    }
 }
 
 // The moment beyond which no lookup can extend a name's rest.
