@@ -288,3 +288,50 @@ test "two rests that end together make room for two more" {
   expect registry.release("ann", ash, on(6)) fails :no_room_until(on(7))
   for name in [ash, fir] { _ = registry.release("ann", name, on(7)) }
 }
+
+// Ann has a cap of 1 and holds elm. Oak rests for her until day 7, and ash for Bob.
+fn with_no_room() -> Registry {
+  var registry = Registry.new(Policy { max_resting: 1 })
+  for name in [oak, elm] { registry.claim("ann", name, on(0)) }
+  registry.claim("bob", ash, on(0))
+  _ = registry.release("ann", oak, on(0))
+  _ = registry.release("bob", ash, on(0))
+  registry
+}
+
+// Keeping oak would put Ann over the cap on day 2. See the open questions in NOTES.md.
+test "a release or a rename that's dated too late ends a rest of the owner's to make room" {
+  var registry = with_no_room()
+  _ = if each(true, false) {
+    registry.release("ann", elm, on(1000))
+  } else {
+    registry.rename("ann", elm, fir, on(1000))
+  }
+
+  expect registry.resting_names("ann", on(2)) == [elm]
+  expect registry.claim("cy", ash, on(2)) fails :resting_until(on(7))
+  registry.claim("cy", oak, on(2))
+}
+
+test "it ends only the rest that was due to end first" {
+  var registry = at_the_cap()
+  _ = registry.release("ann", ash, on(1000))
+  expect Set.of(registry.resting_names("ann", on(102))) == Set.of([oak, ash])
+}
+
+test "it ends no rest if the owner has room, or if it's refused" {
+  var roomy = with_oak_resting()
+  roomy.claim("ann", elm, on(100))
+  _ = roomy.release("ann", elm, on(1000))
+  expect roomy.claim("bob", oak, on(101)) fails :resting_until(on(117))
+
+  var full = with_no_room()
+  expect full.rename("ann", elm, elm, on(1000)) fails :already_yours
+  expect full == with_no_room()
+}
+
+test "a claim that's dated too late takes a resting name, and frees no other" {
+  var registry = with_no_room()
+  registry.claim("cy", oak, on(1000))
+  expect registry.holder(oak) == "cy" and registry.free_at(ash, on(2)) == on(7)
+}

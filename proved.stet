@@ -4,28 +4,41 @@ import ./cooling { Name, Registry }
 pub type Action = take_name(Name) | release(Name) | rename(Name, Name) | look_up(Name) | sweep
 pub data Call { caller: Text, action: Action, now: Moment }
 
-// Whatever other people do up to `later`, in any order, an owner's name is as safe then as it would
-// have been without them.
+// Whatever other people do, in any order, an owner's name is as safe at `later` as it would have
+// been without them. Their times can be wrong too, with one exception for a name that's resting.
 pub fn others_act(edit registry: Registry, owner: Str, name: Name, later: Moment, calls: [Call]) {
   claim is_no_worse(old registry, registry, owner, name, later)
 
-  for call in calls {
-    if call.caller != owner and call.now <= later { make(edit registry, call, owner, name, later) }
+  for call in calls { another_acts(edit registry, owner, name, later, call) }
+}
+
+fn another_acts(edit registry: Registry, owner: Str, name: Name, later: Moment, call: Call) {
+  claim is_no_worse(old registry, registry, owner, name, later)
+
+  is_excepted = registry.holder(name) != owner and call.now > later and call.takes_or_sweeps(name)
+  if call.caller != owner and not is_excepted { _ = make(edit registry, call) }
+}
+
+fn Call.takes_or_sweeps(self, name: Name) -> Bool {
+  match @action {
+    :take_name(wanted) | :rename(_, wanted) => wanted == name
+    :sweep => true
+    :release(_) | :look_up(_) => false
   }
 }
 
-fn make(edit registry: Registry, call: Call, owner: Str, name: Name, later: Moment) {
-  proved require call.caller != owner and call.now <= later
-
-  claim is_no_worse(old registry, registry, owner, name, later)
-
-  match call.action {
-    :take_name(wanted) => registry.claim(call.caller, wanted, call.now) catch _ {}
-    :release(unwanted) => _ = registry.release(call.caller, unwanted, call.now) catch _ { return }
-    :rename(from, to) => _ = registry.rename(call.caller, from, to, call.now) catch _ { return }
-    :look_up(sought) => _ = registry.look_up(sought, call.now)
-    :sweep => _ = registry.sweep(call.now)
+// Returns false if the call was refused.
+inline fn make(edit registry: Registry, call: Call) -> Bool {
+  Call { caller, action, now } = call
+  match action {
+    :take_name(wanted) => registry.claim(caller, wanted, now) catch _ { return false }
+    :release(unwanted) => _ = registry.release(caller, unwanted, now) catch _ { return false }
+    :rename(from, to) => _ = registry.rename(caller, from, to, now) catch _ { return false }
+    :look_up(sought) => _ = registry.look_up(sought, now)
+    :sweep => _ = registry.sweep(now)
   }
+
+  true
 }
 
 // A name that was the owner's still is. One that was resting for them still is, for no less time,
