@@ -174,7 +174,12 @@ pub fn Registry.claim_refusal(self, owner: Str, name: Name, now: Moment) -> Refu
 // Gives an owner a name that's free, or one of their own that's resting.
 pub fn Registry.claim(edit self, owner: Str, name: Name, now: Moment) fails Refusal {
   claim succeeds == (old self).is_open_to(owner, name, now)
-  claim if succeeds { @is_held_since(owner, name, now) } else { identical(self, old self) }
+  claim if succeeds {
+    has_begun_hold(old self, self, owner, name, now)
+  } else {
+    identical(self, old self)
+  }
+
   claim every other: Name {
     other == name or is_undisturbed(old self, self, owner, other, now)
   }
@@ -218,7 +223,8 @@ pub fn Registry.rename(edit self, owner: Str, from: Name, to: Name, now: Moment)
       and (old self).is_open_to(owner, to, now)
       and ((old self).is_resting_for(owner, to, now) or not (old self).is_at_cap(owner, now)))
   claim if succeeds {
-    @is_held_since(owner, to, now) and has_begun_rest(old self, self, from, now, result)
+    has_begun_hold(old self, self, owner, to, now)
+      and has_begun_rest(old self, self, from, now, result)
   } else {
     identical(self, old self)
   }
@@ -269,6 +275,7 @@ pub fn Registry.look_up(edit self, name: Name, now: Moment) -> Status {
       and after == Resting { ..before, until: after.until }
       and before.until <= after.until <= max(before.until, now + @policy.quiet_period)
       and after.until >= min(now + @policy.quiet_period, @latest_end(name) else now)
+      and @time_held(name, now) == (old self).time_held(name, now)
   } else {
     self == old self
   }
@@ -309,7 +316,7 @@ pub fn Registry.sweep(edit self, now: Moment) -> Size {
 }
 
 fn Registry.start_hold(edit self, owner: Str, name: Name, now: Moment) {
-  claim @policy == old @policy and @is_held_since(owner, name, now)
+  claim @policy == old @policy and has_begun_hold(old self, self, owner, name, now)
   claim every other: Name {
     other == name or @entries.get(other) == (old @entries).get(other)
   }
@@ -462,7 +469,25 @@ pub spec fn Registry.is_at_cap(self, owner: Str, now: Moment) -> Bool {
   @resting_names(owner, now).size >= @policy.max_resting
 }
 
-// A name that was held is now resting for its holder, for at least as long as it earned.
+// An owner now holds a name. If it was resting, the hold takes over its time held and the end of
+// its rest. Otherwise it starts afresh.
+pub spec fn has_begun_hold(
+  before: Registry,
+  after: Registry,
+  owner: Str,
+  name: Name,
+  now: Moment,
+) -> Bool {
+  after.is_held_since(owner, name, now)
+    and if before.status(name, now) is :resting(resting) {
+      after.time_held(name, now) == before.time_held(name, now)
+        and after.interrupted_end(name) == resting.until
+    } else {
+      after.time_held(name, now) == 0s and after.interrupted_end(name) is none
+    }
+}
+
+// A name that was held is now resting for its holder, for exactly as long as it's due.
 pub spec fn has_begun_rest(
   before: Registry,
   after: Registry,
@@ -477,6 +502,33 @@ pub spec fn has_begun_rest(
     and now + before.policy.earned_rest(max(now - holding.since, 0s))
       <= until
       <= now + before.policy.longest_rest
+    and until == before.due_end(name, now)
+    and after.time_held(name, now) == before.time_held(name, now)
+}
+
+// When a held name's rest would end if it were given up now, and nobody looked it up.
+pub spec fn Registry.due_end(self, name: Name, now: Moment) -> Moment {
+  earned_end = now + @policy.earned_rest(@time_held(name, now))
+  interrupted_end = @interrupted_end(name) else return earned_end
+  min(max(earned_end, interrupted_end), now + @policy.longest_rest)
+}
+
+// How long a name's latest owner has held it, counting the holds before each time they reclaimed
+// it.
+pub spec fn Registry.time_held(self, name: Name, now: Moment) -> Duration {
+  match @entries.get(name) {
+    some(:held(hold)) => {
+      this_hold = if now > hold.since { now - hold.since } else { 0s }
+      if hold.interrupted is some(rest) { rest.held_for + this_hold } else { this_hold }
+    }
+    some(:released(rest)) => rest.held_for
+    none => 0s
+  }
+}
+
+// When a held name's rest was due to end, if its owner reclaimed it.
+pub spec fn Registry.interrupted_end(self, name: Name) -> Moment? {
+  if @entries.get(name) is some(:held(hold)) { hold.interrupted?.until } else { none }
 }
 
 // From now on, a name's status is what it would have been without an owner's call, except that the

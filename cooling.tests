@@ -47,6 +47,13 @@ test "others can take a released name exactly when its rest ends" {
   expect registry.claim("ann", oak, on(117)) fails :taken
 }
 
+test "a name that was held for years rests for what it earned, and not for the longest rest" {
+  (days_held, days_resting) = each((410, 48), (820, 89), (830, 90), (36_500, 90))
+  var registry = Registry.new()
+  registry.claim("ann", oak, on(0))
+  expect registry.release("ann", oak, on(days_held)) == on(days_held + days_resting)
+}
+
 test "the last owner can reclaim a name at any time in its rest" {
   var registry = with_oak_resting()
   registry.claim("ann", oak, each(on(100), on(110), on(117) - 1us))

@@ -1,8 +1,9 @@
 // Rules about several calls, each stated as a harm that never happens. Users can't import this.
-import ./cooling { Name, Registry }
+import ./cooling { Name, Registry, is_untouched }
 
 pub type Action = take_name(Name) | release(Name) | rename(Name, Name) | look_up(Name) | sweep
 pub data Call { caller: Text, action: Action, now: Moment }
+pub data Stay { from: Moment, to: Moment } where from <= to
 
 // Whatever other people do, in any order, an owner's name is as safe at `later` as it would have
 // been without them. Their times can be wrong too, with one exception for a name that's resting.
@@ -60,6 +61,66 @@ spec fn is_no_worse(
     }
     else => true
   }
+}
+
+// A name that was free rests for just what its owner's hold earned, so nobody is kept waiting for
+// longer. That's so whoever had it before, and whatever anyone does while it's held.
+pub fn hold_then_release(
+  edit registry: Registry,
+  owner: Str,
+  name: Name,
+  claimed_at: Moment,
+  released_at: Moment,
+  calls: [Call],
+) -> Moment {
+  require registry.status(name, claimed_at) is :free and claimed_at <= released_at
+
+  claim if succeeds {
+    result == released_at + registry.policy.earned_rest(released_at - claimed_at)
+      and registry.status(name, result) is :free
+  }
+
+  registry.claim(owner, name, claimed_at)
+  for call in calls { act_while_held(edit registry, owner, name, call) }
+  registry.release(owner, name, released_at)
+}
+
+fn act_while_held(edit registry: Registry, owner: Str, name: Name, call: Call) {
+  proved require registry.holder(name) == owner
+
+  claim is_untouched(old registry, registry, name) and registry.policy == (old registry).policy
+
+  if call.caller == owner and call.action is :release(given) | :rename(given, _) and given == name {
+    return
+  }
+
+  _ = make(edit registry, call)
+}
+
+// An owner who takes a name back loses neither the time that they'd held it nor what lookups added,
+// and gains nothing for the time that it rested. Returns when its second rest ends, and when the
+// first would have.
+pub fn hold_twice(
+  edit registry: Registry,
+  owner: Str,
+  name: Name,
+  first: Stay,
+  looked_up_at: Moment,
+  second: Stay,
+) -> (Moment, Moment?) {
+  require registry.status(name, first.from) is :free and first.to <= second.from
+
+  claim if succeeds and result is (second_end, some(first_end)) and second.from < first_end {
+    time_held = (first.to - first.from) + (second.to - second.from)
+    second_end == max(first_end, second.to + registry.policy.earned_rest(time_held))
+  }
+
+  registry.claim(owner, name, first.from)
+  _ = registry.release(owner, name, first.to)
+  _ = registry.look_up(name, looked_up_at)
+  first_end = registry.free_at(name, second.from)
+  registry.claim(owner, name, second.from)
+  (registry.release(owner, name, second.to), first_end)
 }
 
 // Nobody can keep a name out of use by looking it up.
