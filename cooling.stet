@@ -126,6 +126,9 @@ pub fn Registry.forwards_to(self, name: Name, now: Moment) -> Name? {
     @holder(target) is some(owner) and @is_resting_for(owner, name, now)
   }
 
+  // A status, which is what a lookup returns, gives the same answer.
+  claim if @status(name, now) is :resting(resting) { result == resting.forwards_to }
+
   if @status(name, now) is :resting(resting) { resting.forwards_to } else { none }
 }
 
@@ -186,6 +189,14 @@ pub fn Registry.claim(edit self, owner: Str, name: Name, now: Moment) fails Refu
 
   claim every other: Name { other == name or is_untouched(old self, self, other) }
 
+  // The owner's old names that led to this one forward to it again, and no others change.
+  claim every other: Name, time: Moment {
+    if succeeds and other != name {
+      resumes = (old self).leads_to(owner, other, name, time)
+      @forwards_to(other, time) == if resumes { name } else { (old self).forwards_to(other, time) }
+    }
+  }
+
   if @claim_refusal(owner, name, now) is some(refusal) { fail refusal }
   @start_hold(owner, name, now)
 }
@@ -194,7 +205,9 @@ pub fn Registry.claim(edit self, owner: Str, name: Name, now: Moment) fails Refu
 pub fn Registry.release(edit self, owner: Str, name: Name, now: Moment) -> Moment fails Refusal {
   claim succeeds == ((old self).holder(name) == owner and not (old self).is_at_cap(owner, now))
   claim if succeeds {
-    has_begun_rest(old self, self, name, now, result) and @forwards_to(name, now) is none
+    has_begun_rest(old self, self, name, now, result)
+      and @forwards_to(name, now) is none
+      and @successor(name) is none
   } else {
     identical(self, old self)
   }
@@ -207,6 +220,14 @@ pub fn Registry.release(edit self, owner: Str, name: Name, now: Moment) -> Momen
     other == name
       or is_untouched(old self, self, other)
       or has_made_room(old self, self, owner, other, now)
+  }
+
+  // The names that forwarded to this one now forward nowhere, and no others change.
+  claim every other: Name, later: Moment {
+    if succeeds and later >= now {
+      target = (old self).forwards_to(other, later)
+      @forwards_to(other, later) == if target == name { none } else { target }
+    }
   }
 
   if @holder(name) != owner { fail :not_yours }
@@ -230,14 +251,9 @@ pub fn Registry.rename(edit self, owner: Str, from: Name, to: Name, now: Moment)
   }
 
   claim if succeeds and now < result { @forwards_to(from, now) == to }
+  claim if succeeds { @successor(from) == to }
   claim every other: Name {
     other == from or other == to or is_undisturbed(old self, self, owner, other, now)
-  }
-
-  claim every other: Name {
-    if succeeds and other != to and (old self).forwards_to(other, now) is some(target) {
-      @forwards_to(other, now) == if target == from { to } else { target }
-    }
   }
 
   claim every other: Name {
@@ -246,6 +262,15 @@ pub fn Registry.rename(edit self, owner: Str, from: Name, to: Name, now: Moment)
       or other == to
       or is_redirected(old self, self, owner, other, from, to)
       or has_made_room(old self, self, owner, other, now)
+  }
+
+  // The owner's old names that led to either name now forward to `to`, and no others change.
+  claim every other: Name, later: Moment {
+    if succeeds and later >= now and other != from and other != to {
+      target = (old self).forwards_to(other, later)
+      follows = target == from or (old self).leads_to(owner, other, to, later)
+      @forwards_to(other, later) == if follows { to } else { target }
+    }
   }
 
   if @holder(from) != owner { fail :not_yours }
@@ -276,6 +301,7 @@ pub fn Registry.look_up(edit self, name: Name, now: Moment) -> Status {
       and before.until <= after.until <= max(before.until, now + @policy.quiet_period)
       and after.until >= min(now + @policy.quiet_period, @latest_end(name) else now)
       and @time_held(name, now) == (old self).time_held(name, now)
+      and @successor(name) == (old self).successor(name)
   } else {
     self == old self
   }
@@ -457,6 +483,15 @@ pub spec fn Registry.is_resting_for(self, owner: Str, name: Name, now: Moment) -
   @status(name, now) is :resting(resting) and resting.last_owner == owner
 }
 
+// A name that's resting for an owner forwards to `target` whenever they hold that.
+pub spec fn Registry.leads_to(self, owner: Str, name: Name, target: Name, now: Moment) -> Bool {
+  @is_resting_for(owner, name, now) and @successor(name) == target
+}
+
+pub spec fn Registry.successor(self, name: Name) -> Name? {
+  if @entries.get(name) is some(:released(rest)) { rest.successor } else { none }
+}
+
 pub spec fn Registry.is_held_since(self, owner: Str, name: Name, since: Moment) -> Bool {
   @status(name, since) is :held(holding) and holding.owner == owner and holding.since == since
 }
@@ -532,7 +567,8 @@ pub spec fn Registry.interrupted_end(self, name: Name) -> Moment? {
 }
 
 // From now on, a name's status is what it would have been without an owner's call, except that the
-// owner's own resting names may forward somewhere else.
+// owner's own resting names may forward somewhere else. Each call has another claim that says
+// where.
 pub spec fn is_undisturbed(
   before: Registry,
   after: Registry,

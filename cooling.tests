@@ -175,6 +175,18 @@ test "a rename leaves the forwarding to an owner's other names alone" {
   expect registry.forwards_to(oak, on(101)) == ash and registry.forwards_to(elm, on(101)) == fir
 }
 
+test "claiming and releasing an unrelated name moves no forwarding" {
+  var registry = Registry.new()
+  registry.claim("ann", oak, on(0))
+  _ = registry.rename("ann", oak, elm, on(100))
+  registry.claim("ann", ash, on(101))
+  registry.claim("ann", fir, on(101))
+  expect registry.forwards_to(oak, on(101)) == elm
+
+  _ = registry.release("ann", ash, on(102))
+  expect registry.forwards_to(oak, on(102)) == elm
+}
+
 test "a lookup keeps a name resting for a quiet period" {
   var registry = with_oak_resting()
   expect registry.look_up(oak, on(101)) == :resting(Resting { last_owner: "ann", until: on(117) })

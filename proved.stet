@@ -16,16 +16,13 @@ pub fn others_act(edit registry: Registry, owner: Str, name: Name, later: Moment
 fn another_acts(edit registry: Registry, owner: Str, name: Name, later: Moment, call: Call) {
   claim is_no_worse(old registry, registry, owner, name, later)
 
-  is_excepted = registry.holder(name) != owner and call.now > later and call.takes_or_sweeps(name)
+  could_end_rest = call.now > later and (call.takes(name) or call.action is :sweep)
+  is_excepted = could_end_rest and registry.holder(name) != owner
   if call.caller != owner and not is_excepted { _ = make(edit registry, call) }
 }
 
-fn Call.takes_or_sweeps(self, name: Name) -> Bool {
-  match @action {
-    :take_name(wanted) | :rename(_, wanted) => wanted == name
-    :sweep => true
-    :release(_) | :look_up(_) => false
-  }
+fn Call.takes(self, name: Name) -> Bool {
+  @action is :take_name(wanted) | :rename(_, wanted) and wanted == name
 }
 
 // Returns false if the call was refused.
@@ -160,6 +157,58 @@ pub fn release_then_reclaim(
   others_act(edit registry, owner, name, later, calls)
   registry.claim(owner, name, later) catch _ { return false }
   true
+}
+
+// While an old name rests, it forwards to whatever its owner has since renamed the new one to, if
+// they still hold that, and never to another name. That's so whatever anyone does at whatever
+// times, short of the owner taking the old name back. Returns the last name in that line of
+// renames.
+pub fn rename_then_anyone_acts(
+  edit registry: Registry,
+  owner: Str,
+  from: Name,
+  to: Name,
+  now: Moment,
+  calls: [Call],
+) -> Name {
+  claim every time: Moment {
+    if succeeds and registry.is_resting_for(owner, from, time) {
+      is_held = registry.holder(result) == owner
+      registry.forwards_to(from, time) == if is_held { result } else { none }
+    }
+  }
+
+  _ = registry.rename(owner, from, to, now)
+  var latest = copy to
+  for call in calls {
+    invariant was_left_for(registry, owner, from, latest)
+
+    latest = follow(edit registry, owner, from, latest, call)
+  }
+
+  latest
+}
+
+// Makes a call, and returns the name that the owner has in place of `latest` after it.
+fn follow(edit registry: Registry, owner: Str, old_name: Name, latest: Name, call: Call) -> Name {
+  proved require was_left_for(registry, owner, old_name, latest)
+
+  claim was_left_for(registry, owner, old_name, result)
+
+  if call.caller == owner and call.takes(old_name) { return latest }
+
+  was_made = make(edit registry, call)
+  if was_made and call.caller == owner and call.action is :rename(from, to) and from == latest {
+    to
+  } else {
+    latest
+  }
+}
+
+spec fn was_left_for(registry: Registry, owner: Str, old_name: Name, latest: Name) -> Bool {
+  registry.holder(old_name) != owner and every time: Moment {
+    if registry.is_resting_for(owner, old_name, time) { registry.successor(old_name) == latest }
+  }
 }
 
 pub proof fn forwarding_never_loops(registry: Registry, name: Name, now: Moment) {
