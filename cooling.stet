@@ -167,6 +167,16 @@ pub fn Registry.resting_names(self, owner: Str, now: Moment) -> List<Name> {
 
 // Returns why an owner can't have a name, or none if they can.
 pub fn Registry.claim_refusal(self, owner: Str, name: Name, now: Moment) -> Refusal? {
+  claim (result is none) == @is_open_to(owner, name, now)
+  claim if result is some(refusal) {
+    match refusal {
+      :already_yours => @holder(name) == owner
+      :taken => @holder(name) is some(holder) and holder != owner
+      :resting_until(until) => @free_at(name, now) == until
+      :not_yours | :no_room_until(_) => false
+    }
+  }
+
   match @status(name, now) {
     :held(holding) => if holding.owner == owner { :already_yours } else { :taken }
     :resting(resting) if resting.last_owner != owner => :resting_until(resting.until)
@@ -177,6 +187,7 @@ pub fn Registry.claim_refusal(self, owner: Str, name: Name, now: Moment) -> Refu
 // Gives an owner a name that's free, or one of their own that's resting.
 pub fn Registry.claim(edit self, owner: Str, name: Name, now: Moment) fails Refusal {
   claim succeeds == (old self).is_open_to(owner, name, now)
+  claim if fails refusal { refusal == (old self).claim_refusal(owner, name, now) }
   claim if succeeds {
     has_begun_hold(old self, self, owner, name, now)
   } else {
@@ -204,6 +215,14 @@ pub fn Registry.claim(edit self, owner: Str, name: Name, now: Moment) fails Refu
 // Gives up a name, and returns when its rest is due to end.
 pub fn Registry.release(edit self, owner: Str, name: Name, now: Moment) -> Moment fails Refusal {
   claim succeeds == ((old self).holder(name) == owner and not (old self).is_at_cap(owner, now))
+  claim if fails refusal {
+    if (old self).holder(name) != owner {
+      refusal is :not_yours
+    } else {
+      refusal is :no_room_until(until) and (old self).is_at_cap_until(owner, now, until)
+    }
+  }
+
   claim if succeeds {
     has_begun_rest(old self, self, name, now, result)
       and @forwards_to(name, now) is none
@@ -243,6 +262,16 @@ pub fn Registry.rename(edit self, owner: Str, from: Name, to: Name, now: Moment)
     == ((old self).holder(from) == owner
       and (old self).is_open_to(owner, to, now)
       and ((old self).is_resting_for(owner, to, now) or not (old self).is_at_cap(owner, now)))
+  claim if fails refusal {
+    if (old self).holder(from) != owner {
+      refusal is :not_yours
+    } else if (old self).claim_refusal(owner, to, now) is some(about_to) {
+      refusal == about_to
+    } else {
+      refusal is :no_room_until(until) and (old self).is_at_cap_until(owner, now, until)
+    }
+  }
+
   claim if succeeds {
     has_begun_hold(old self, self, owner, to, now)
       and has_begun_rest(old self, self, from, now, result)
@@ -420,6 +449,10 @@ fn Registry.redirect(edit self, owner: Str, from: Name, to: Name) {
 // Makes sure that an owner can have one more rest, by forgetting one that has ended if need be.
 fn Registry.make_room(edit self, owner: Str, now: Moment) fails Refusal {
   claim fails == (old self).is_at_cap(owner, now)
+  claim if fails refusal {
+    refusal is :no_room_until(until) and (old self).is_at_cap_until(owner, now, until)
+  }
+
   claim if succeeds {
     @policy == old @policy and @has_room(owner)
   } else {
@@ -502,6 +535,11 @@ pub spec fn Registry.is_open_to(self, owner: Str, name: Name, now: Moment) -> Bo
 
 pub spec fn Registry.is_at_cap(self, owner: Str, now: Moment) -> Bool {
   @resting_names(owner, now).size >= @policy.max_resting
+}
+
+// If nothing else happens, an owner is at the cap from `now`, and has room from the moment `until`.
+pub spec fn Registry.is_at_cap_until(self, owner: Str, now: Moment, until: Moment) -> Bool {
+  now < until and @is_at_cap(owner, until - 1us) and not @is_at_cap(owner, until)
 }
 
 // An owner now holds a name. If it was resting, the hold takes over its time held and the end of

@@ -68,6 +68,9 @@ test "a name that's released before it was claimed still rests" {
 
 test "a refusal can be shown to the owner" {
   expect "{Refusal.resting_until(on(1))}" == "that name is resting until 1970-01-02T00:00:00.000Z"
+  expect "{Refusal.taken}" == "that name is taken"
+  expect "{Refusal.already_yours}" == "you already hold that name"
+  expect "{Refusal.not_yours}" == "you don't hold that name"
 }
 
 // Ann holds ash, and is at her cap, with oak resting until day 117 and elm until day 108.
