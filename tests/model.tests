@@ -1,5 +1,5 @@
 // Compares the registry with a slow model, which keeps a log of all that has happened and works out
-// each answer from that. The model counts whole hours, and calls none of the package's code.
+// each answer from that. The model counts microseconds, and calls none of the package's code.
 import cooling { Holding, Name, Policy, Refusal, Registry, Resting, Status }
 import random
 
@@ -13,19 +13,40 @@ type Step =
   | rename(Who, Word, Word)
   | look_up(Word)
   | sweep
-  | wait(Hours)
+  | wait(Ticks)
 
-type Hours = Int where 0 <= it <= 6
+type Ticks = Int where 0 <= it <= 6
+type Span = Int where 0 <= it <= 8
+type Percent = Int where 0 <= it <= 300
 type Cap = Int where 1 <= it <= 3
 
-const shortest = 4
-const longest_earned = 12
-const quiet = 6
-const longest = 18
+// The shortest tick shows how a share is rounded, and with the longest, names are held for years.
+table Tick    | micros: Int {
+  microsecond | 1
+  hour        | 3_600_000_000
+  season      | 90 * 24 * 3_600_000_000
+}
+
+// A policy, in ticks. Each of the three rests is given by how far it exceeds the one before, so
+// that all of these are valid, and some have ties.
+data Rules {
+  tick: Tick,
+  to_shortest: Span,
+  to_longest_earned: Span,
+  to_longest: Span,
+  quiet_ticks: Span,
+  percent: Percent,
+  cap: Cap,
+}
+
+fn Rules.shortest(self) -> Int { (1 + @to_shortest) * @tick.micros }
+fn Rules.longest_earned(self) -> Int { @shortest() + @to_longest_earned * @tick.micros }
+fn Rules.longest(self) -> Int { @longest_earned() + @to_longest * @tick.micros }
+fn Rules.quiet(self) -> Int { @quiet_ticks * @tick.micros }
 
 type Action = took(Who) | gave_up(Word?) | looked_up
-data Event { hour: Int, word: Word, action: Action }
-data Model { cap: Cap, hour: Int = 0, log: List<Event> = [] }
+data Event { time: Int, word: Word, action: Action }
+data Model { rules: Rules, now: Int = 0, log: List<Event> = [] }
 
 // What the log says of one name. `left_at` is where in the log its owner last gave it up.
 data Story {
@@ -37,21 +58,23 @@ data Story {
 }
 
 fn Model.story(self, word: Word) -> Story {
-  var story = Story {}, hours_held = 0
+  var story = Story {}, time_held = 0
   for at, event in @log {
     if event.word != word { continue }
     match event.action {
       :took(who) => {
-        if event.hour >= story.until { hours_held = 0 }
-        story = Story { ..story, owner: who, is_held: true, since: event.hour }
+        if event.time >= story.until { time_held = 0 }
+        story = Story { ..story, owner: who, is_held: true, since: event.time }
       }
       :gave_up(_) => {
-        hours_held += event.hour - story.since
-        until = max(story.until, event.hour + min(shortest + hours_held, longest_earned))
-        story = Story { ..story, is_held: false, since: event.hour, until, left_at: at }
+        time_held += event.time - story.since
+        earned = min(@rules.shortest() + time_held * @rules.percent / 100, @rules.longest_earned())
+        until = max(story.until, event.time + earned)
+        story = Story { ..story, is_held: false, since: event.time, until, left_at: at }
       }
-      :looked_up => if not story.is_held and event.hour < story.until {
-        story.until = min(max(story.until, event.hour + quiet), story.since + longest)
+      :looked_up => if not story.is_held and event.time < story.until {
+        wanted = max(story.until, event.time + @rules.quiet())
+        story.until = min(wanted, story.since + @rules.longest())
       }
     }
   }
@@ -67,7 +90,7 @@ fn Model.holds(self, who: Who, word: Word) -> Bool {
 fn Model.resting(self, who: Who) -> List<Word> {
   Word.all.filter(word => {
     story = @story(word)
-    not story.is_held and story.owner == who and @hour < story.until
+    not story.is_held and story.owner == who and @now < story.until
   })
 }
 
@@ -94,7 +117,7 @@ fn Model.status(self, word: Word) -> Status {
     return :held(Holding { owner: who.name, since: moment(story.since) })
   }
 
-  if @hour >= story.until { return :free }
+  if @now >= story.until { return :free }
 
   forwards_to = @follow(who, story.left_at).map(name_of)
   :resting(Resting { last_owner: who.name, until: moment(story.until), forwards_to })
@@ -104,8 +127,8 @@ fn Model.take_name(edit self, who: Who, word: Word) fails Refusal {
   story = @story(word)
   if @holds(who, word) { fail :already_yours }
   if story.is_held { fail :taken }
-  if @hour < story.until and story.owner != who { fail :resting_until(moment(story.until)) }
-  @log.push(Event { hour: @hour, word, action: :took(who) })
+  if @now < story.until and story.owner != who { fail :resting_until(moment(story.until)) }
+  @log.push(Event { time: @now, word, action: :took(who) })
 }
 
 // Tries the change on a copy, and keeps it if that leaves the owner within the cap.
@@ -114,9 +137,9 @@ fn Model.give_up(edit self, who: Who, word: Word, successor: Word?) fails Refusa
   if successor == word { fail :already_yours }
 
   var after = copy self
-  after.log.push(Event { hour: @hour, word, action: :gave_up(successor) })
+  after.log.push(Event { time: @now, word, action: :gave_up(successor) })
   if successor is some(next) { after.take_name(who, next) }
-  if after.resting(who).size > @cap {
+  if after.resting(who).size > @rules.cap {
     first_end = @resting(who).map(resting => @story(resting).until).min() else panic("the cap is 0")
     fail :no_room_until(moment(first_end))
   }
@@ -129,23 +152,23 @@ fn Model.apply(edit self, step: Step) fails Refusal {
     :take_name(who, word) => @take_name(who, word)
     :release(who, word) => @give_up(who, word, none)
     :rename(who, from, to) => @give_up(who, from, to)
-    :look_up(word) => @log.push(Event { hour: @hour, word, action: :looked_up })
+    :look_up(word) => @log.push(Event { time: @now, word, action: :looked_up })
     :sweep => {}
-    :wait(hours) => @hour += hours
+    :wait(ticks) => @now += ticks * @rules.tick.micros
   }
 }
 
-fn moment(hour: Int) -> Moment { Moment.epoch() + 1h * hour }
+fn moment(micros: Int) -> Moment { Moment.epoch() + 1us * micros }
 fn name_of(word: Word) -> Name { Name.exact(word.name) }
 
-fn registry_with(cap: Cap) -> Registry {
+fn registry_with(rules: Rules) -> Registry {
   Registry.new(Policy {
-    shortest_rest: 1h * shortest,
-    earned_percent: 100,
-    longest_earned_rest: 1h * longest_earned,
-    quiet_period: 1h * quiet,
-    longest_rest: 1h * longest,
-    max_resting: cap,
+    shortest_rest: 1us * rules.shortest(),
+    earned_percent: rules.percent,
+    longest_earned_rest: 1us * rules.longest_earned(),
+    quiet_period: 1us * rules.quiet(),
+    longest_rest: 1us * rules.longest(),
+    max_resting: rules.cap,
   })
 }
 
@@ -165,11 +188,11 @@ fn refusal_of(change: fn() fails Refusal) -> Refusal? {
   none
 }
 
-fn compare(cap: Cap, steps: [Step]) {
-  var registry = registry_with(cap), model = Model { cap }
+fn compare(rules: Rules, steps: [Step]) {
+  var registry = registry_with(rules), model = Model { rules }
   for step in steps {
     expected = refusal_of(() => model.apply(step))
-    now = moment(model.hour)
+    now = moment(model.now)
     expect refusal_of(() => apply(edit registry, step, now)) == expected
 
     for word in Word.all {
@@ -183,11 +206,12 @@ fn compare(cap: Cap, steps: [Step]) {
   }
 }
 
-test "the registry agrees with the model" (cap: Cap, steps: List<Step>) { compare(cap, steps) }
+test "the registry agrees with the model" (rules: Rules, steps: List<Step>) {
+  compare(rules, steps)
+}
 
 // Generated lists are mostly too short to reach the cap or a chain of renames.
-test "it agrees over long histories too" {
-  var rng = random.new(each(0..60))
+fn long_history(edit rng: random.Rng) -> List<Step> {
   var steps = List<Step>()
   for _ in 0..300 {
     who = Who.all[rng.below(2)]
@@ -202,5 +226,25 @@ test "it agrees over long histories too" {
     })
   }
 
-  compare(each(1, 2, 3), steps)
+  steps
+}
+
+test "it agrees over long histories too" {
+  var rng = random.new(each(0..60))
+  rules = Rules {
+    tick: :hour,
+    to_shortest: 3,
+    to_longest_earned: 8,
+    to_longest: 6,
+    quiet_ticks: 6,
+    percent: 100,
+    cap: each(1, 2, 3),
+  }
+
+  compare(rules, long_history(edit rng))
+}
+
+test "it agrees over long histories under any policy" (rules: Rules, seed: u32) {
+  var rng = random.new(seed)
+  compare(rules, long_history(edit rng))
 }
