@@ -1,4 +1,5 @@
 import bytes
+import codec
 
 const day = 24h
 
@@ -356,4 +357,32 @@ test "a claim that's dated too late takes a resting name, and frees no other" {
   var registry = with_no_room()
   registry.claim("cy", oak, on(1000))
   expect registry.holder(oak) == "cy" and registry.free_at(ash, on(2)) == on(7)
+}
+
+// A reclaimed name, a rest that a lookup has extended and forwarding are all in here.
+fn with_some_of_everything() -> Registry {
+  var registry = renamed_twice()
+  _ = registry.look_up(oak, on(106))
+  registry.claim("ann", elm, on(106))
+  registry.claim("bob", fir, on(106))
+  registry
+}
+
+// Users have bytes like these on disk, so don't write them again to get this test to pass.
+const first_format: List<Text> = [
+  "83bf34ddb7abed86d10f3d588378eb8edde0b4fc021c00a0e3d08c1d0040c7a119011d00c0b77d12",
+  "070a1d00806ffb240e6243616e6e6181d8f3436f616b6881d8f3436f616bc1fab2851a02c80bab1c",
+  "5b99fa9b43616e6e81d8f3436173681d008021a8db071d008021a8db071d0000f5fc6d0981d8f343",
+  "617368c10fa0837001ab1cb3b9e01d008021a8db0743616e6e81d8f343656c6dc10fa0837001ab1c",
+  "b3b9851a02c80bab1c5b99fa9b43616e6e81d8f3436173681d008021a8db07001d0020057968081d",
+  "00c02d5b540843616e6e81d8f343666972c10fa0837001ab1cb3b9e01d00c02d5b540843626f62",
+]
+
+test "a registry that was saved in the first format still means the same" {
+  saved = codec.from_hex(first_format.join("")) else panic("it's hex")
+  var registry = bytes.try_decode<Registry>(saved) else panic("it reads back")
+  expect registry == with_some_of_everything()
+  expect registry.status(oak, on(106))
+    == :resting(Resting { last_owner: "ann", until: on(120), forwards_to: ash })
+  expect registry.release("ann", elm, on(106)) == on(113)
 }

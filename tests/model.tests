@@ -1,5 +1,6 @@
 // Compares the registry with a slow model, which keeps a log of all that has happened and works out
 // each answer from that. The model counts microseconds, and calls none of the package's code.
+import bytes
 import cooling { Holding, Name, Policy, Refusal, Registry, Resting, Status }
 import random
 
@@ -13,6 +14,7 @@ type Step =
   | rename(Who, Word, Word)
   | look_up(Word)
   | sweep
+  | restart
   | wait(Ticks)
 
 type Ticks = Int where 0 <= it <= 6
@@ -153,7 +155,7 @@ fn Model.apply(edit self, step: Step) fails Refusal {
     :release(who, word) => @give_up(who, word, none)
     :rename(who, from, to) => @give_up(who, from, to)
     :look_up(word) => @log.push(Event { time: @now, word, action: :looked_up })
-    :sweep => {}
+    :sweep | :restart => {}
     :wait(ticks) => @now += ticks * @rules.tick.micros
   }
 }
@@ -179,6 +181,11 @@ fn apply(edit registry: Registry, step: Step, now: Moment) fails Refusal {
     :rename(who, from, to) => _ = registry.rename(who.name, name_of(from), name_of(to), now)
     :look_up(word) => _ = registry.look_up(name_of(word), now)
     :sweep => _ = registry.sweep(now)
+    :restart => {
+      restored = bytes.try_decode<Registry>(bytes.encode(registry)) else panic("it reads back")
+      expect restored == registry
+      registry = restored
+    }
     :wait(_) => {}
   }
 }
@@ -216,12 +223,13 @@ fn long_history(edit rng: random.Rng) -> List<Step> {
   for _ in 0..300 {
     who = Who.all[rng.below(2)]
     word = Word.all[rng.below(5)]
-    steps.push(match rng.below(16) {
+    steps.push(match rng.below(17) {
       0 => :take_name(who, word)
       1..=2 => :release(who, word)
       3..=9 => :rename(who, word, Word.all[rng.below(5)])
       10..=12 => :look_up(word)
       13 => :sweep
+      14 => :restart
       else => :wait(rng.below(5))
     })
   }
