@@ -16,6 +16,16 @@ type Step =
   | sweep
   | restart
   | wait(Ticks)
+  | go_back(Ticks)
+  | misdate_next(Slip)
+
+// How far off a wrong date is, in ticks.
+table Slip  | ticks: Int {
+  far_early | -1000
+  early     | -10
+  late      | 10
+  far_late  | 1000
+}
 
 type Ticks = Int where 0 <= it <= 6
 type Span = Int where 0 <= it <= 8
@@ -46,38 +56,48 @@ fn Rules.longest_earned(self) -> Int { @shortest() + @to_longest_earned * @tick.
 fn Rules.longest(self) -> Int { @longest_earned() + @to_longest * @tick.micros }
 fn Rules.quiet(self) -> Int { @quiet_ticks * @tick.micros }
 
-type Action = took(Who) | gave_up(Word?) | looked_up
+type Action = took(Who) | gave_up(Word?) | looked_up | forgotten
 data Event { time: Int, word: Word, action: Action }
-data Model { rules: Rules, now: Int = 0, log: List<Event> = [] }
+data Model { rules: Rules, log: List<Event> = [] }
+
+// What a call returns.
+type Reply = done | refused(Refusal) | rests_until(Moment) | found(Status) | swept(Int)
+
+// This is before every call, so a rest shows then unless it has been forgotten.
+const dawn = -(1 << 58)
 
 // What the log says of one name. `left_at` is where in the log its owner last gave it up.
 data Story {
   owner: Who? = none,
   is_held: Bool = false,
   since: Int = 0,
-  until: Int = 0,
+  until: Int = dawn,
+  time_held: Int = 0,
   left_at: Int = 0,
 }
 
+fn Story.is_resting(self, now: Int) -> Bool { not @is_held and now < @until }
+
 fn Model.story(self, word: Word) -> Story {
-  var story = Story {}, time_held = 0
+  var story = Story {}
   for at, event in @log {
     if event.word != word { continue }
     match event.action {
       :took(who) => {
-        if event.time >= story.until { time_held = 0 }
+        if not story.is_resting(event.time) { story = Story {} }
         story = Story { ..story, owner: who, is_held: true, since: event.time }
       }
       :gave_up(_) => {
-        time_held += event.time - story.since
+        time_held = story.time_held + max(event.time - story.since, 0)
         earned = min(@rules.shortest() + time_held * @rules.percent / 100, @rules.longest_earned())
-        until = max(story.until, event.time + earned)
-        story = Story { ..story, is_held: false, since: event.time, until, left_at: at }
+        until = min(max(story.until, event.time + earned), event.time + @rules.longest())
+        story = Story { ..story, is_held: false, since: event.time, until, time_held, left_at: at }
       }
-      :looked_up => if not story.is_held and event.time < story.until {
+      :looked_up => if story.is_resting(event.time) {
         wanted = max(story.until, event.time + @rules.quiet())
         story.until = min(wanted, story.since + @rules.longest())
       }
+      :forgotten => story = Story {}
     }
   }
 
@@ -89,10 +109,10 @@ fn Model.holds(self, who: Who, word: Word) -> Bool {
   story.is_held and story.owner == who
 }
 
-fn Model.resting(self, who: Who) -> List<Word> {
+fn Model.resting(self, who: Who, now: Int) -> List<Word> {
   Word.all.filter(word => {
     story = @story(word)
-    not story.is_held and story.owner == who and @now < story.until
+    story.owner == who and story.is_resting(now)
   })
 }
 
@@ -112,52 +132,70 @@ fn Model.follow(self, who: Who, left_at: Int) -> Word? {
   if @holds(who, word) { word } else { none }
 }
 
-fn Model.status(self, word: Word) -> Status {
+fn Model.status(self, word: Word, now: Int) -> Status {
   story = @story(word)
   who = story.owner else return :free
   if story.is_held {
     return :held(Holding { owner: who.name, since: moment(story.since) })
   }
 
-  if @now >= story.until { return :free }
+  if now >= story.until { return :free }
 
   forwards_to = @follow(who, story.left_at).map(name_of)
   :resting(Resting { last_owner: who.name, until: moment(story.until), forwards_to })
 }
 
-fn Model.take_name(edit self, who: Who, word: Word) fails Refusal {
+fn Model.take_name(edit self, who: Who, word: Word, now: Int) fails Refusal {
   story = @story(word)
   if @holds(who, word) { fail :already_yours }
   if story.is_held { fail :taken }
-  if @now < story.until and story.owner != who { fail :resting_until(moment(story.until)) }
-  @log.push(Event { time: @now, word, action: :took(who) })
+  if now < story.until and story.owner != who { fail :resting_until(moment(story.until)) }
+  @log.push(Event { time: now, word, action: :took(who) })
 }
 
-// Tries the change on a copy, and keeps it if that leaves the owner within the cap.
-fn Model.give_up(edit self, who: Who, word: Word, successor: Word?) fails Refusal {
+// Tries the change on a copy, and keeps it if that leaves the owner within the cap. If they'd be
+// over it at an earlier time, the first of their old rests to end is forgotten. The rules allow any
+// of those in a tie, so the model prefers one that's in `gone`.
+fn Model.give_up(edit self, who: Who, word: Word, successor: Word?, now: Int, gone: [Word]) -> Reply
+    fails Refusal {
   if not @holds(who, word) { fail :not_yours }
   if successor == word { fail :already_yours }
 
   var after = copy self
-  after.log.push(Event { time: @now, word, action: :gave_up(successor) })
-  if successor is some(next) { after.take_name(who, next) }
-  if after.resting(who).size > @rules.cap {
-    first_end = @resting(who).map(resting => @story(resting).until).min() else panic("the cap is 0")
-    fail :no_room_until(moment(first_end))
+  after.log.push(Event { time: now, word, action: :gave_up(successor) })
+  if successor is some(next) { after.take_name(who, next, now) }
+  if after.resting(who, dawn).size > @rules.cap {
+    first = @resting(who, dawn).min_by(rest => (@story(rest).until, not gone.has(rest)))
+      else panic("the cap is 0")
+    if after.resting(who, now).size > @rules.cap {
+      fail :no_room_until(moment(@story(first).until))
+    }
+
+    after.log.push(Event { time: now, word: first, action: :forgotten })
   }
 
   self = after
+  :rests_until(moment(@story(word).until))
 }
 
-fn Model.apply(edit self, step: Step) fails Refusal {
+fn Model.apply(edit self, step: Step, now: Int, gone: [Word]) -> Reply fails Refusal {
   match step {
-    :take_name(who, word) => @take_name(who, word)
-    :release(who, word) => @give_up(who, word, none)
-    :rename(who, from, to) => @give_up(who, from, to)
-    :look_up(word) => @log.push(Event { time: @now, word, action: :looked_up })
-    :sweep | :restart => {}
-    :wait(ticks) => @now += ticks * @rules.tick.micros
+    :take_name(who, word) => @take_name(who, word, now)
+    :release(who, word) => return @give_up(who, word, none, now, gone)
+    :rename(who, from, to) => return @give_up(who, from, to, now, gone)
+    :look_up(word) => {
+      @log.push(Event { time: now, word, action: :looked_up })
+      return :found(@status(word, now))
+    }
+    :sweep => {
+      ended = Word.all.filter(word => @status(word, dawn) != :free and @status(word, now) == :free)
+      for word in ended { @log.push(Event { time: now, word, action: :forgotten }) }
+      return :swept(ended.size)
+    }
+    :restart | :wait(_) | :go_back(_) | :misdate_next(_) => {}
   }
+
+  :done
 }
 
 fn moment(micros: Int) -> Moment { Moment.epoch() + 1us * micros }
@@ -174,42 +212,55 @@ fn registry_with(rules: Rules) -> Registry {
   })
 }
 
-fn apply(edit registry: Registry, step: Step, now: Moment) fails Refusal {
+fn apply(edit registry: Registry, step: Step, now: Moment) -> Reply fails Refusal {
   match step {
     :take_name(who, word) => registry.claim(who.name, name_of(word), now)
-    :release(who, word) => _ = registry.release(who.name, name_of(word), now)
-    :rename(who, from, to) => _ = registry.rename(who.name, name_of(from), name_of(to), now)
-    :look_up(word) => _ = registry.look_up(name_of(word), now)
-    :sweep => _ = registry.sweep(now)
+    :release(who, word) => return :rests_until(registry.release(who.name, name_of(word), now))
+    :rename(who, from, to) => {
+      return :rests_until(registry.rename(who.name, name_of(from), name_of(to), now))
+    }
+    :look_up(word) => return :found(registry.look_up(name_of(word), now))
+    :sweep => return :swept(registry.sweep(now))
     :restart => {
       restored = bytes.try_decode<Registry>(bytes.encode(registry)) else panic("it reads back")
       expect restored == registry
       registry = restored
     }
-    :wait(_) => {}
+    :wait(_) | :go_back(_) | :misdate_next(_) => {}
   }
+
+  :done
 }
 
-fn refusal_of(change: fn() fails Refusal) -> Refusal? {
-  change() catch refusal { return refusal }
-  none
+fn expect_same_answers(registry: Registry, model: Model, now: Int) {
+  for word in Word.all {
+    expect registry.status(name_of(word), moment(now)) == model.status(word, now)
+  }
+
+  for who in Who.all {
+    expect Set.of(registry.resting_names(who.name, moment(now)))
+      == Set.of(model.resting(who, now).map(name_of))
+  }
 }
 
 fn compare(rules: Rules, steps: [Step]) {
   var registry = registry_with(rules), model = Model { rules }
+  var clock = 0, slip = 0
   for step in steps {
-    expected = refusal_of(() => model.apply(step))
-    now = moment(model.now)
-    expect refusal_of(() => apply(edit registry, step, now)) == expected
+    now = (clock + replace(edit slip, 0)) * rules.tick.micros
+    reply = apply(edit registry, step, moment(now)) catch refusal { Reply.refused(refusal) }
+    gone = Word.all.filter(word => registry.status(name_of(word), moment(dawn)) is :free)
+    expected = model.apply(step, now, gone) catch refusal { Reply.refused(refusal) }
+    expect reply == expected
 
-    for word in Word.all {
-      expect registry.status(name_of(word), now) == model.status(word)
+    match step {
+      :wait(ticks) => clock += ticks
+      :go_back(ticks) => clock -= ticks
+      :misdate_next(wrong) => slip = wrong.ticks
+      else => {}
     }
 
-    for who in Who.all {
-      expect Set.of(registry.resting_names(who.name, now))
-        == Set.of(model.resting(who).map(name_of))
-    }
+    for time in [clock * rules.tick.micros, dawn] { expect_same_answers(registry, model, time) }
   }
 }
 
@@ -255,4 +306,20 @@ test "it agrees over long histories too" {
 test "it agrees over long histories under any policy" (rules: Rules, seed: u32) {
   var rng = random.new(seed)
   compare(rules, long_history(edit rng))
+}
+
+test "it agrees when times go back, and some dates are wrong" (rules: Rules, seed: u32) {
+  var rng = random.new(seed)
+  var steps = List<Step>()
+  for step in long_history(edit rng) {
+    match rng.below(16) {
+      0 => steps.push(:go_back(rng.below(7)))
+      1..=2 => steps.push(:misdate_next(Slip.all[rng.below(4)]))
+      else => {}
+    }
+
+    steps.push(step)
+  }
+
+  compare(rules, steps)
 }
