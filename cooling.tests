@@ -386,3 +386,19 @@ test "a registry that was saved in the first format still means the same" {
     == :resting(Resting { last_owner: "ann", until: on(120), forwards_to: ash })
   expect registry.release("ann", elm, on(106)) == on(113)
 }
+
+test "a rest that would run past the end of time stops there" {
+  end = Moment.epoch() + 1us * (1 << 59)
+  var registry = Registry.new()
+  registry.claim("ann", oak, Moment.epoch() - 1us * (1 << 59))
+  expect registry.release("ann", oak, end - day) == end
+  expect registry.look_up(oak, end - 1us) == :resting(Resting { last_owner: "ann", until: end })
+  registry.claim("bob", oak, end)
+}
+
+test "the rest of a release that's dated too early runs from that date" {
+  var registry = Registry.new()
+  registry.claim("ann", oak, on(100))
+  expect registry.release("ann", oak, on(0)) == on(7)
+  registry.claim("bob", oak, on(101))
+}

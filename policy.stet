@@ -45,3 +45,9 @@ pub proof fn holding_longer_never_earns_less(policy: Policy, shorter: Duration, 
 
   claim policy.earned_rest(shorter) <= policy.earned_rest(longer)
 }
+
+// So a released name always rests, and an owner can always give up a name in the end.
+pub proof fn no_policy_turns_a_rule_off(policy: Policy) {
+  claim policy.earned_rest(0s) > 0s and policy.longest_earned_rest <= policy.longest_rest
+  claim policy.quiet_period >= 0s and policy.max_resting >= 1
+}

@@ -23,3 +23,14 @@ test "huge times and shares don't overflow" {
   expect patient.earned_rest(ages) == ages / 2 + 1s
   expect Policy { earned_percent: 1 << 50 }.earned_rest(ages) == day * 90
 }
+
+test "the defaults are the ones in README.md" {
+  expect Policy {} == Policy {
+    shortest_rest: 168h,
+    earned_percent: 10,
+    longest_earned_rest: 2160h,
+    quiet_period: 336h,
+    longest_rest: 4320h,
+    max_resting: 5,
+  }
+}

@@ -1,0 +1,49 @@
+// Each of these rules only speaks of histories in which its own calls succeed. Here's one for each,
+// which shows that it isn't true just because there are none.
+
+const oak = Name.exact("oak")
+const elm = Name.exact("elm")
+const ash = Name.exact("ash")
+
+fn on(days: Int) -> Moment { Moment.epoch() + 24h * days }
+
+fn with_oak_held() -> Registry {
+  var registry = Registry.new()
+  registry.claim("ann", oak, on(0))
+  registry
+}
+
+fn bob_meddles() -> List<Call> {
+  actions: List<Action> = [:take_name(oak), :release(oak), :look_up(oak), :sweep]
+  actions.map(action => Call { caller: "bob", action, now: on(101) })
+}
+
+test "a hold earns its rest" {
+  var registry = Registry.new()
+  expect hold_then_release(edit registry, "ann", oak, on(0), on(500), bob_meddles()) == on(557)
+}
+
+test "two holds add up" {
+  var registry = Registry.new()
+  (first, second) = (Stay { from: on(0), to: on(100) }, Stay { from: on(120), to: on(130) })
+  (second_end, first_end) = hold_twice(edit registry, "ann", oak, first, on(110), second)
+  expect first_end == on(124) and second_end == on(148)
+}
+
+test "lookups stop at the longest rest" {
+  var registry = with_oak_held()
+  release_then_look_up(edit registry, "ann", oak, on(100), List.filled_by(200, n => on(100 + n)))
+  expect registry.free_at(oak, on(100)) == on(280)
+}
+
+test "a name is reclaimed" {
+  var registry = with_oak_held()
+  expect release_then_reclaim(edit registry, "ann", oak, on(100), on(102), bob_meddles())
+}
+
+test "an old name follows its owner" {
+  var registry = with_oak_held()
+  calls = bob_meddles() + [Call { caller: "ann", action: :rename(elm, ash), now: on(102) }]
+  expect rename_then_anyone_acts(edit registry, "ann", oak, elm, on(100), calls) == ash
+  expect registry.forwards_to(oak, on(102)) == ash
+}
