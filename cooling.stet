@@ -290,7 +290,8 @@ pub fn Registry.rename(edit self, owner: Str, from: Name, to: Name, now: Moment)
       or other == from
       or other == to
       or is_redirected(old self, self, owner, other, from, to)
-      or has_made_room(old self, self, owner, other, now)
+      or (has_made_room(old self, self, owner, other, now)
+        and not (old self).is_resting_for(owner, to, now))
   }
 
   // The owner's old names that led to either name now forward to `to`, and no others change.
