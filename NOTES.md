@@ -23,7 +23,7 @@
 - A reclaimed name keeps the time that it was held before, and its next rest ends no earlier than the one that was interrupted, within the longest rest. A name that came free starts afresh, even for its last owner.
 - Time held belongs to a name, so a rename doesn't carry it to the new one.
 - If you release the name that an old one forwards to, the old one keeps resting but forwards nowhere. It forwards again if you get that name back.
-- Times needn't arrive in order, and the registry keeps no clock, so one wrong time doesn't affect later calls about other owners' names. A release that's dated before its claim counts no time as held, and its rest runs from the date that it gave.
+- Times needn't arrive in order, and the registry keeps no clock, so one wrong time doesn't affect later calls about other owners' names, except as the next rule says. A release that's dated before its claim counts no time as held, and its rest runs from the date that it gave.
 - Each call judges a rest by its own time, so one that's dated too late can end a rest for good. A claim or a rename ends the rest of the name that it takes, and a sweep ends all that it finds over. A release or a rename that needs room under the cap ends one of the owner's own, the first that was due to end, or any one of those in a tie.
 - The registry keeps no history. A query about an earlier time sees today's holders, and not the rests that have been forgotten.
 - Time ends about 18,000 years after 1970, and so does any rest that would run past that.

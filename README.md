@@ -46,7 +46,7 @@ An owner is any text that doesn't change, such as an account's id, and may hold 
 
 The first three can fail with a `Refusal`, which is `:taken`, `:already_yours`, `:not_yours`, `:resting_until(time)` or, at the cap, `:no_room_until(time)`.
 
-A registry is a plain value. Save it with `bytes.encode(registry)`, and read it with `bytes.try_decode<Registry>(saved)`. It trusts the times that it's given, so take them from your own clock and never from a client.
+A registry is a plain value. Save it with `bytes.encode(registry)`, and read it with `bytes.try_decode<Registry>(saved)`. It trusts the times that it's given, so take them from your own clock and never from a client. A claim, a release, a rename or a sweep that's dated too late can end a rest early.
 
 Most calls take constant time. `rename`, `resting_names` and a `release` at the cap visit the owner's resting names, and `sweep` visits every name. With a million names, a claim, a rename or a lookup took under a microsecond (test/scale.stet).
 
@@ -65,13 +65,22 @@ Pass one when you make the registry, as in `Registry.new(Policy { max_resting: 2
 So a name that was held for 100 days rests for 17, or for 24 if it's looked up 10 days into its rest. The shortest rest has to be positive, the three rests have to be in order, the quiet period can't be negative, and the cap has to be at least 1.
 
 ## What's proved
-- A claim succeeds exactly when the name is free or resting for that owner. A name has one owner at most, since the registry has one entry for it.
-- Nothing that other people do takes your name from you, shortens its rest or changes where it forwards. You can always reclaim a name within the shortest rest (proved.stet). That assumes that nobody passes a time from the future.
-- A name rests for at least what its latest hold earned, and a longer hold never earns less.
-- A lookup extends a rest as the policy says. However many there are, the name is free after the longest rest.
-- After a rename, the old name forwards to the new one, and so does each name that forwarded to it. A name only ever forwards to one that its last owner holds, so forwarding can't loop.
-- No owner has more resting names than the cap. A release or a rename is refused for want of room exactly when it would exceed that.
-- A refused call changes nothing, and a sweep changes no name's status from then on.
-- No call to a registry panics.
+These hold for every policy, and for times in any order. The claims are on each call in cooling.stet, and those about several calls are in proved.stet.
 
-These are only tested: a rest's exact length at release, including what a reclaimed name carries over; which refusal is given, and the time in it; when forwarding resumes; how typed names are compared; and saving. Most of that is by comparing the registry with a model that replays a log (tests/model.tests). A Policy is checked when it's made, and an invalid one panics. Saved bytes are checked as they're read.
+- **Owners.** A claim succeeds exactly when the name is free or resting for that owner. A name has one owner at most, since the registry has one entry for it.
+- **Other people.** Nothing that they do takes a name that you hold, whatever times they pass. Nor does it shorten your name's rest or change where it forwards, so you can reclaim it at any time in the shortest rest. The exception is a sweep, or a call that takes that very name, with a time from the future.
+- **A rest's length.** A name that was free rests for exactly what your hold earned under the policy, and a longer hold never earns less. A reclaimed name adds up your holds, and its rest ends no earlier than the one that you interrupted, within the longest rest.
+- **Lookups.** A lookup extends a rest as the policy says, and changes nothing else. However many there are, the name is free after the longest rest.
+- **Forwarding.** After a rename, the old name forwards to the new one, and follows it through your later renames. It forwards nowhere while you don't hold that name, and resumes when you get it back. No other call moves it, not even one of yours, short of taking the old name back. A name only ever forwards to one that its last owner holds, so forwarding can't loop.
+- **The cap.** No owner has more resting names than the cap. A release or a rename is refused for want of room exactly when it would exceed that.
+- **Other names.** Apart from that forwarding, a claim, a release or a rename leaves the names that it wasn't given alone, with one exception. To make room under the cap, a release or a rename may forget one of the caller's own rests, which has ended by that call's time. If that time is too late, the name comes free early (see NOTES.md).
+- **Refusals.** A refused call changes nothing, and gives the refusal that fits. The time in one is exactly when the name comes free or the owner has room, if nothing else happens.
+- A sweep forgets just the rests that have ended by its time, and changes no name's status from then on.
+- No call changes a registry's policy, and none panics.
+
+The proofs stop at the times and the owners that you pass, which they take as true. They're written in terms of `status`, so read that function as part of them.
+
+## What's only tested or checked
+- **Tested:** how typed names are compared, the count that `sweep` returns, that a release or a rename forgets a rest only when it has to, the text of a refusal, the policy's defaults, and speed. So is saving: that a registry reads back the same, and that bytes in the first format still do.
+- **Tested against a model** that replays a log (tests/model.tests): what the calls return, and every name's status after each one. Its histories have generated policies, times that go back or are far off, and restarts from saved bytes.
+- **Checked at run time:** a Policy is checked when it's made, and an invalid one panics. Saved bytes are checked as they're read, against the cap, the longest rest and the list of each owner's rests. That isn't a checksum, so damage that leaves a valid registry isn't noticed.
