@@ -81,6 +81,6 @@ These hold for every policy, and for times in any order. The claims are on each 
 The proofs stop at the times and the owners that you pass, which they take as true. They're written in terms of `status`, so read that function as part of them.
 
 ## What's only tested or checked
-- **Tested:** how typed names are compared, the count that `sweep` returns, that a release or a rename forgets a rest only when it has to, the text of a refusal, the policy's defaults, and speed. So is saving: that a registry reads back the same, and that bytes in the first format still do.
+- **Tested:** how typed names are compared, the count that `sweep` returns, that a release or a rename forgets a rest only when it has to, the text of a refusal, and the policy's defaults. So is saving: that a registry reads back the same, and that bytes in the first format still do.
 - **Tested against a model** that replays a log (tests/model.tests): what the calls return, and every name's status after each one. Its histories have generated policies, times that go back or are far off, and restarts from saved bytes.
 - **Checked at run time:** a Policy is checked when it's made, and an invalid one panics. Saved bytes are checked as they're read, against the cap, the longest rest and the list of each owner's rests. That isn't a checksum, so damage that leaves a valid registry isn't noticed.
