@@ -402,3 +402,18 @@ test "the rest of a release that's dated too early runs from that date" {
   expect registry.release("ann", oak, on(0)) == on(7)
   registry.claim("bob", oak, on(101))
 }
+
+// Every time here is true. The request from day 10 just arrives after the claim on day 100.
+test "a name still rests if an old request gives it up" {
+  var registry = Registry.new()
+  registry.claim("ann", oak, on(100))
+  until = if each(true, false) {
+    registry.release("ann", oak, on(10))
+  } else {
+    registry.rename("ann", oak, elm, on(10))
+  }
+
+  expect registry.claim("bob", oak, on(100)) fails :resting_until(on(107))
+  expect until == on(107)
+  registry.claim("bob", oak, on(107))
+}
