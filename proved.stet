@@ -82,6 +82,40 @@ pub fn hold_then_release(
   registry.release(owner, name, released_at)
 }
 
+// A name never changes hands at once, whichever order its owner's dates are in. They get the
+// shortest rest after taking it as well as after leaving it, by a release or by a rename to
+// `successor`. Only the longest rest comes before that (see NOTES.md).
+pub fn hold_then_change_hands(
+  edit registry: Registry,
+  owner: Str,
+  name: Name,
+  claimed_at: Moment,
+  calls: [Call],
+  left_at: Moment,
+  successor: Name?,
+  stranger: Str,
+  taken_at: Moment,
+) {
+  require stranger != owner
+
+  claim if succeeds {
+    taken_at >= min(
+      max(claimed_at, left_at) + registry.policy.shortest_rest,
+      left_at + registry.policy.longest_rest,
+    )
+  }
+
+  registry.claim(owner, name, claimed_at)
+  for call in calls { act_while_held(edit registry, owner, name, call) }
+  _ = if successor is some(to) {
+    registry.rename(owner, name, to, left_at)
+  } else {
+    registry.release(owner, name, left_at)
+  }
+
+  registry.claim(stranger, name, taken_at)
+}
+
 fn act_while_held(edit registry: Registry, owner: Str, name: Name, call: Call) {
   proved require registry.holder(name) == owner
 

@@ -23,6 +23,13 @@ test "a hold earns its rest" {
   expect hold_then_release(edit registry, "ann", oak, on(0), on(500), bob_meddles()) == on(557)
 }
 
+test "a name changes hands after its rest" {
+  var registry = Registry.new()
+  (left_at, to) = (each(on(10), on(100)), if each(true, false) { some(elm) } else { none })
+  hold_then_change_hands(edit registry, "ann", oak, on(100), [], left_at, to, "bob", on(107))
+  expect registry.holder(oak) == "bob"
+}
+
 test "two holds add up" {
   var registry = Registry.new()
   (first, second) = (Stay { from: on(0), to: on(100) }, Stay { from: on(120), to: on(130) })
