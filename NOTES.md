@@ -3,6 +3,7 @@
 ## Open questions about the spec
 - **Is a release beyond the cap refused, as a rename is?** The spec only names renames. Here it is, since the alternatives are to break the cap or to cut a rest short. So an owner who leaves with many names has to release them a few at a time, and holds the others until then.
 - **Which gives way when a release at the cap is dated too late, rule 2 or rule 6?** With a cap of 1, release x on day 1 and y on "day 1000", and someone else can claim x on day 2. The registry has no clock, so it has to take day 1000 as true and accept the release. Back on day 2, x is then either free early or a second resting name. Here the cap wins, which also bounds each owner's memory. Keeping x would protect an owner from a bad clock, but would let their resting names exceed the cap.
+- **Should a release be refused if it's dated long before its claim?** Claim x on day 1000 and release it on "day 0", as a clock that has been reset would, and x is free at once. One of the dates is wrong, and the registry can't tell which. Here the longest rest counts from the release's date, so that a claim with a date in the future can't lock a name away. Refusing the release, or the rename, would protect the name. But it needs a new `Refusal`, and the owner of such a claim couldn't give the name up until its date.
 - **How does a lookup extend a rest?** Here it keeps the name resting until a quiet period after that lookup, up to the cap. So a burst of lookups counts as one, and one early in a long rest changes nothing.
 - **How long is a rest?** The spec gives no numbers, so they're all in a Policy, whose defaults are our guesses.
 
@@ -23,7 +24,8 @@
 - A reclaimed name keeps the time that it was held before, and its next rest ends no earlier than the one that was interrupted, within the longest rest. A name that came free starts afresh, even for its last owner.
 - Time held belongs to a name, so a rename doesn't carry it to the new one.
 - If you release the name that an old one forwards to, the old one keeps resting but forwards nowhere. It forwards again if you get that name back.
-- Times needn't arrive in order, and the registry keeps no clock, so one wrong time doesn't affect later calls about other owners' names, except as the next rule says. A release that's dated before its claim counts no time as held, and its rest runs from the date that it gave.
+- Times needn't arrive in order, and the registry keeps no clock, so one wrong time doesn't affect later calls about other owners' names, except as the next rule says.
+- If a release or a rename is dated before the name's claim, that hold counts as no time, and the rest runs from the claim. It still ends within the longest rest of the date that was given.
 - Each call judges a rest by its own time, so one that's dated too late can end a rest for good. A claim or a rename ends the rest of the name that it takes, and a sweep ends all that it finds over. A release or a rename that needs room under the cap ends one of the owner's own, the first that was due to end, or any one of those in a tie.
 - The registry keeps no history. A query about an earlier time sees today's holders, and not the rests that have been forgotten.
 - Time ends about 18,000 years after 1970, and so does any rest that would run past that.

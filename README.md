@@ -46,7 +46,7 @@ An owner is any text that doesn't change, such as an account's id, and may hold 
 
 The first three can fail with a `Refusal`, which is `:taken`, `:already_yours`, `:not_yours`, `:resting_until(time)` or, at the cap, `:no_room_until(time)`.
 
-A registry is a plain value. Save it with `bytes.encode(registry)`, and read it with `bytes.try_decode<Registry>(saved)`. It trusts the times that it's given, so take them from your own clock and never from a client. A claim, a release, a rename or a sweep that's dated too late can end a rest early.
+A registry is a plain value. Save it with `bytes.encode(registry)`, and read it with `bytes.try_decode<Registry>(saved)`. It trusts the times that it's given, so take them from your own clock and never from a client. A claim, a release, a rename or a sweep that's dated too late can end a rest early. A release or a rename that's dated too early starts its rest early, so the name may be free at once.
 
 Most calls take constant time. `rename`, `resting_names` and a `release` at the cap visit the owner's resting names, and `sweep` visits every name. With a million names, a claim, a rename or a lookup took under a microsecond (test/scale.stet).
 
@@ -69,7 +69,7 @@ These hold for every policy, and for times in any order. The claims are on each 
 
 - **Owners.** A claim succeeds exactly when the name is free or resting for that owner. A name has one owner at most, since the registry has one entry for it.
 - **Other people.** Nothing that they do takes a name that you hold, whatever times they pass. Nor does it shorten your name's rest or change where it forwards, so you can reclaim it at any time in the shortest rest. The exception is a sweep, or a call that takes that very name, with a time from the future.
-- **A rest's length.** A name that was free rests for exactly what your hold earned under the policy, and a longer hold never earns less. A reclaimed name adds up your holds, and its rest ends no earlier than the one that you interrupted, within the longest rest.
+- **A rest's length.** A name that was free rests for exactly what your hold earned under the policy, and a longer hold never earns less. The rest runs from the release, or from the claim if that has the later date, but it always ends within the longest rest of the release's date. A reclaimed name adds up your holds, and its rest ends no earlier than the one that you interrupted, within the longest rest.
 - **Lookups.** A lookup extends a rest as the policy says, and changes nothing else. However many there are, the name is free after the longest rest.
 - **Forwarding.** After a rename, the old name forwards to the new one, and follows it through your later renames. It forwards nowhere while you don't hold that name, and resumes when you get it back. No other call moves it, not even one of yours, short of taking the old name back. A name only ever forwards to one that its last owner holds, so forwarding can't loop.
 - **The cap.** No owner has more resting names than the cap. A release or a rename is refused for want of room exactly when it would exceed that.

@@ -414,13 +414,16 @@ fn Registry.start_rest(edit self, name: Name, take successor: Name?, now: Moment
 
 // Returns the rest that follows a hold which ends now.
 fn Hold.rest(self, policy: Policy, take successor: Name?, now: Moment) -> Rest {
-  // If the caller's clock has gone back since the claim, no time counts as having passed.
-  held_for = max(now - @since, 0s) + (@interrupted?.held_for else 0s)
+  // A call can be dated before one that it follows, but a hold can't end before it began.
+  left_at = max(now, @since)
+  held_for = (left_at - @since) + (@interrupted?.held_for else 0s)
 
-  var until = now + policy.earned_rest(held_for)
-  if @interrupted is some(earlier) {
-    until = max(until, min(earlier.until, now + policy.longest_rest))
-  }
+  var until = left_at + policy.earned_rest(held_for)
+  if @interrupted is some(earlier) { until = max(until, earlier.until) }
+
+  // The limit runs from `now`, so that an earlier call with a date far in the future can't lock the
+  // name away.
+  until = min(until, now + policy.longest_rest)
 
   Rest { last_owner: @owner, since: now, until, held_for, successor }
 }
@@ -582,8 +585,9 @@ pub spec fn has_begun_rest(
 
 // When a held name's rest would end if it were given up now, and nobody looked it up.
 pub spec fn Registry.due_end(self, name: Name, now: Moment) -> Moment {
-  earned_end = now + @policy.earned_rest(@time_held(name, now))
-  interrupted_end = @interrupted_end(name) else return earned_end
+  claimed_at = if @status(name, now) is :held(holding) { holding.since } else { now }
+  earned_end = max(now, claimed_at) + @policy.earned_rest(@time_held(name, now))
+  interrupted_end = @interrupted_end(name) else earned_end
   min(max(earned_end, interrupted_end), now + @policy.longest_rest)
 }
 

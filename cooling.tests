@@ -61,10 +61,10 @@ test "the last owner can reclaim a name at any time in its rest" {
   expect registry.claim("bob", oak, on(500)) fails :taken
 }
 
-test "a name that's released before it was claimed still rests" {
+test "a claim that's dated far in the future costs no more than the longest rest" {
   var registry = Registry.new()
   registry.claim("ann", oak, on(1_000_000))
-  expect registry.release("ann", oak, on(10)) == on(17)
+  expect registry.release("ann", oak, on(10)) == on(190)
 }
 
 test "a refusal can be shown to the owner" {
@@ -396,11 +396,14 @@ test "a rest that would run past the end of time stops there" {
   registry.claim("bob", oak, end)
 }
 
-test "the rest of a release that's dated too early runs from that date" {
+// The registry can't tell this from a claim that's dated far in the future. See the open questions
+// in NOTES.md.
+test "a release that's dated long before its claim rests until the longest rest after that date" {
+  (released, until) = each((827, 1007), (826, 1006), (0, 180))
   var registry = Registry.new()
-  registry.claim("ann", oak, on(100))
-  expect registry.release("ann", oak, on(0)) == on(7)
-  registry.claim("bob", oak, on(101))
+  registry.claim("ann", oak, on(1000))
+  expect registry.release("ann", oak, on(released)) == on(until)
+  registry.claim("bob", oak, on(max(until, 1000)))
 }
 
 // Every time here is true. The request from day 10 just arrives after the claim on day 100.

@@ -82,9 +82,9 @@ pub fn hold_then_release(
   registry.release(owner, name, released_at)
 }
 
-// A name never changes hands at once, whichever order its owner's dates are in. They get the
-// shortest rest after taking it as well as after leaving it, by a release or by a rename to
-// `successor`. Only the longest rest comes before that (see NOTES.md).
+// Whichever order an owner's dates are in, nobody else gets their name until the shortest rest has
+// passed since they took it, and since they left it by a release or a rename to `successor`. The
+// exception is dates so far apart that the longest rest runs out first (see NOTES.md).
 pub fn hold_then_change_hands(
   edit registry: Registry,
   owner: Str,
@@ -107,13 +107,29 @@ pub fn hold_then_change_hands(
 
   registry.claim(owner, name, claimed_at)
   for call in calls { act_while_held(edit registry, owner, name, call) }
-  _ = if successor is some(to) {
-    registry.rename(owner, name, to, left_at)
-  } else {
-    registry.release(owner, name, left_at)
+  _ = give_up(edit registry, owner, name, successor, left_at)
+  registry.claim(stranger, name, taken_at)
+}
+
+fn give_up(
+  edit registry: Registry,
+  owner: Str,
+  name: Name,
+  successor: Name?,
+  now: Moment,
+) -> Moment {
+  claim if succeeds {
+    result == (old registry).due_end(name, now)
+      and every time: Moment { time >= result or registry.is_resting_for(owner, name, time) }
   }
 
-  registry.claim(stranger, name, taken_at)
+  claim registry.policy == (old registry).policy
+
+  if successor is some(to) {
+    registry.rename(owner, name, to, now)
+  } else {
+    registry.release(owner, name, now)
+  }
 }
 
 fn act_while_held(edit registry: Registry, owner: Str, name: Name, call: Call) {

@@ -90,7 +90,8 @@ fn Model.story(self, word: Word) -> Story {
       :gave_up(_) => {
         time_held = story.time_held + max(event.time - story.since, 0)
         earned = min(@rules.shortest() + time_held * @rules.percent / 100, @rules.longest_earned())
-        until = min(max(story.until, event.time + earned), event.time + @rules.longest())
+        wanted = max(story.until, max(event.time, story.since) + earned)
+        until = min(wanted, event.time + @rules.longest())
         story = Story { ..story, is_held: false, since: event.time, until, time_held, left_at: at }
       }
       :looked_up => if story.is_resting(event.time) {
