@@ -1,4 +1,4 @@
-import bytes
+import bytes { Bytes }
 import codec
 
 const day = 24h
@@ -285,6 +285,38 @@ test "saved bytes whose two maps disagree aren't read" {
   var saved = bytes.encode(with_oak_resting())
   saved[saved.find_bytes("ann") else panic("the owner is saved")] = 'A'
   expect bytes.try_decode<Registry>(saved) is none
+}
+
+// This is written just as a Registry is, but doesn't have to keep its rules.
+data Forged is Bytes {
+  policy: Policy,
+  entries: Map<Name, Entry>,
+  released_by: Map<Text, Set<Name>>,
+}
+
+fn read_back_under(policy: Policy, registry: Registry) -> Registry? {
+  forged = Forged { policy, entries: registry.entries, released_by: registry.released_by }
+  bytes.try_decode<Registry>(bytes.encode(forged))
+}
+
+test "saved bytes with an owner over the cap aren't read" {
+  expect read_back_under(Policy { max_resting: 2 }, at_the_cap()) == at_the_cap()
+  expect read_back_under(Policy { max_resting: 1 }, at_the_cap()) is none
+}
+
+test "saved bytes with a rest that's too long aren't read" {
+  policy = Policy { longest_earned_rest: day * 7, longest_rest: day * 17 }
+  expect read_back_under(policy, with_oak_resting()) is not none
+  expect read_back_under(Policy { ..policy, longest_rest: day * 17 - 1us }, with_oak_resting())
+    is none
+}
+
+test "saved bytes that give one name two owners aren't read" {
+  var registry = Registry.new()
+  registry.claim("ann", oak, on(0))
+  registry.claim("bob", elm, on(0))
+  expect bytes.try_decode<Registry>(bytes.encode(registry).replace("elm", "ash")) is not none
+  expect bytes.try_decode<Registry>(bytes.encode(registry).replace("elm", "oak")) is none
 }
 
 test "a lookup that arrives late doesn't shorten a rest" {
