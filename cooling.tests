@@ -452,3 +452,23 @@ test "a name still rests if an old request gives it up" {
   expect until == on(107)
   registry.claim("bob", oak, on(107))
 }
+
+test "a lookup that's dated before the release, but arrives after it, extends the rest" {
+  var registry = Registry.new()
+  registry.claim("ann", oak, on(100))
+  expect registry.release("ann", oak, on(100)) == on(107)
+  expect registry.look_up(oak, on(99)) == :resting(Resting { last_owner: "ann", until: on(113) })
+}
+
+test "holds whose dates overlap each count in full" {
+  var registry = with_oak_resting()
+  registry.claim("ann", oak, on(0))
+  expect registry.release("ann", oak, on(100)) == on(127)
+}
+
+test "lookups can keep an owner at the cap for the longest rest" {
+  var registry = with_no_room()
+  for days in 0..180 { _ = registry.look_up(oak, on(days)) }
+  expect registry.rename("ann", elm, fir, on(179)) fails :no_room_until(on(180))
+  _ = registry.rename("ann", elm, fir, on(180))
+}

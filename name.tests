@@ -14,6 +14,13 @@ test "typed names that differ in the middle stay apart" {
   expect Name.typed("an n") != Name.typed("ann") and Name.typed("an_n") != Name.typed("ann")
 }
 
+// See the open questions in NOTES.md.
+test "typed names stay apart by invisible characters, wide letters and the case of a Turkish i" {
+  expect Name.typed("ann\u{200b}") != Name.typed("ann")
+    and Name.typed("ａｎｎ") != Name.typed("ann")
+  expect Name.typed("IŞIK") != Name.typed("ışık") and Name.typed("İPEK") != Name.typed("ipek")
+}
+
 // Otherwise a name that's shown to someone, and typed back in, could be another name.
 test "a typed name's text is the same name" (text: Text) {
   name = Name.typed(text)
