@@ -28,7 +28,7 @@ fn main() {
 That prints `forward to dr_ann`, and then `that name is resting until` and a time two weeks away. demo/main.stet is a longer story.
 
 ## Calls
-An owner is any text that doesn't change, such as an account's id, and may hold any number of names. Make all of a registry's names with `Name.typed`, which ignores case, or all with `Name.exact`. Which names are allowed is up to you, and that includes empty ones and look-alike letters.
+An owner is any text that doesn't change, such as an account's id, and may hold any number of names. Make all of a registry's names with `Name.typed`, which ignores case, or all with `Name.exact`. Which names are allowed is up to you, and that includes empty ones, invisible characters and look-alike letters. Case follows Unicode's default rules, which don't pair the Turkish ı with I, or i with İ.
 
 | Call | What it does |
 |-|-|
@@ -42,13 +42,13 @@ An owner is any text that doesn't change, such as an account's id, and may hold 
 | `free_at(name, now)` | Says when anyone may take a name, or returns none while it's held. |
 | `resting_names(owner, now)` | Lists the names that are resting for an owner. |
 | `claim_refusal(owner, name, now)` | Says why a claim would be refused, without making it. |
-| `sweep(now)` | Frees the memory of rests that have ended. Names come free without it. |
+| `sweep(now)` | Forgets the rests that have ended, so that their memory can be reused. Names come free without it. |
 
 The first three can fail with a `Refusal`, which is `:taken`, `:already_yours`, `:not_yours`, `:resting_until(time)` or, at the cap, `:no_room_until(time)`.
 
 A registry is a plain value. Save it with `bytes.encode(registry)`, and read it with `bytes.try_decode<Registry>(saved)`. It trusts the times that it's given, so take them from your own clock and never from a client. A claim, a release, a rename or a sweep that's dated too late can end a rest early. A release or a rename that's dated too early starts its rest early, so the name may be free at once.
 
-Most calls take constant time. `rename`, `resting_names` and a `release` at the cap visit the owner's resting names, and `sweep` visits every name. With a million names, a claim, a rename or a lookup took under a microsecond (test/scale.stet).
+Most calls take constant time. `rename`, `resting_names` and a `release` at the cap visit the owner's rests, and `sweep` visits every name. An owner's rests include those that have ended and haven't been swept, up to `max_resting` in all, so sweep regularly if that's in the thousands. With a million names, a claim, a rename or a lookup took under a microsecond (test/scale.stet).
 
 ## Policy
 Pass one when you make the registry, as in `Registry.new(Policy { max_resting: 2 })`. It's saved with the registry, and can't be changed later.
@@ -70,6 +70,7 @@ These hold for every policy, and for times in any order. The claims are on each 
 - **Owners.** A claim succeeds exactly when the name is free or resting for that owner. A name has one owner at most, since the registry has one entry for it.
 - **Other people.** Nothing that they do takes a name that you hold, whatever times they pass. Nor does it shorten your name's rest or change where it forwards, so you can reclaim it at any time in the shortest rest. The exception is a sweep, or a call that takes that very name, with a time from the future.
 - **A rest's length.** A name that was free rests for exactly what your hold earned under the policy, and a longer hold never earns less. The rest runs from the release, or from the claim if that has the later date, but it always ends within the longest rest of the release's date. A reclaimed name adds up your holds, and its rest ends no earlier than the one that you interrupted, within the longest rest.
+- **Changing hands.** After you give up a name, a stranger's claim is refused until the shortest rest has passed since you took it and since you left it. The exception is a release or a rename that's dated so long before your claim that the longest rest runs out first (see NOTES.md).
 - **Lookups.** A lookup extends a rest as the policy says, and changes nothing else. However many there are, the name is free after the longest rest.
 - **Forwarding.** After a rename, the old name forwards to the new one, and follows it through your later renames. It forwards nowhere while you don't hold that name, and resumes when you get it back. No other call moves it, not even one of yours, short of taking the old name back. A name only ever forwards to one that its last owner holds, so forwarding can't loop.
 - **The cap.** No owner has more resting names than the cap. A release or a rename is refused for want of room exactly when it would exceed that.
@@ -81,6 +82,6 @@ These hold for every policy, and for times in any order. The claims are on each 
 The proofs stop at the times and the owners that you pass, which they take as true. They're written in terms of `status`, so read that function as part of them.
 
 ## What's only tested or checked
-- **Tested:** how typed names are compared, the count that `sweep` returns, that a release or a rename forgets a rest only when it has to, the text of a refusal, and the policy's defaults. So is saving: that a registry reads back the same, and that bytes in the first format still do.
+- **Tested:** how typed names are compared, the count that `sweep` returns, that a release or a rename forgets a rest only when it has to, the text of a refusal, and the policy's defaults. So is saving: that a registry reads back the same, that bytes in the first format still do, and that bytes which break the cap or the longest rest are refused.
 - **Tested against a model** that replays a log (tests/model.tests): what the calls return, and every name's status after each one. Its histories have generated policies, times that go back or are far off, and restarts from saved bytes.
 - **Checked at run time:** a Policy is checked when it's made, and an invalid one panics. Saved bytes are checked as they're read, against the cap, the longest rest and the list of each owner's rests. That isn't a checksum, so damage that leaves a valid registry isn't noticed.
