@@ -70,7 +70,7 @@ These hold for every policy, and for times in any order. The claims are on each 
 - **Owners.** A claim succeeds exactly when the name is free or resting for that owner. A name has one owner at most, since the registry has one entry for it.
 - **Other people.** Nothing that they do takes a name that you hold, whatever times they pass. Nor does it shorten your name's rest or change where it forwards, so you can reclaim it at any time in the shortest rest. The exception is a sweep, or a call that takes that very name, with a time from the future.
 - **A rest's length.** A name that was free rests for exactly what your hold earned under the policy, and a longer hold never earns less. The rest runs from the release, or from the claim if that has the later date, but it always ends within the longest rest of the release's date. A reclaimed name adds up your holds, and its rest ends no earlier than the one that you interrupted, within the longest rest.
-- **Changing hands.** After you give up a name, a stranger's claim is refused until the shortest rest has passed since you took it and since you left it. The exception is a release or a rename that's dated so long before your claim that the longest rest runs out first (see NOTES.md).
+- **Changing hands.** A name that you give up starts a rest that keeps strangers from claiming it until the shortest rest has passed since you took it and since you left it. The exception is a release or a rename that's dated so long before your claim that the longest rest runs out first (see NOTES.md). The calls that can then end a rest early are under Other people and Other names.
 - **Lookups.** A lookup extends a rest as the policy says, and changes nothing else. However many there are, the name is free after the longest rest.
 - **Forwarding.** After a rename, the old name forwards to the new one, and follows it through your later renames. It forwards nowhere while you don't hold that name, and resumes when you get it back. No other call moves it, not even one of yours, short of taking the old name back. A name only ever forwards to one that its last owner holds, so forwarding can't loop.
 - **The cap.** No owner has more resting names than the cap. A release or a rename is refused for want of room exactly when it would exceed that.
