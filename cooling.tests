@@ -472,3 +472,28 @@ test "lookups can keep an owner at the cap for the longest rest" {
   expect registry.rename("ann", elm, fir, on(179)) fails :no_room_until(on(180))
   _ = registry.rename("ann", elm, fir, on(180))
 }
+
+// Releases a name of Ann's, or renames it to `successor`.
+fn give_up(edit registry: Registry, name: Name, successor: Name?, now: Moment) -> Moment {
+  if successor is some(to) {
+    registry.rename("ann", name, to, now)
+  } else {
+    registry.release("ann", name, now)
+  }
+}
+
+test "a clock that has been reset doesn't hand a name to a stranger" {
+  var registry = Registry.new()
+  registry.claim("ann", oak, on(1000))
+  _ = give_up(edit registry, oak, each(none, some(elm)), on(0)) catch _ {}
+  expect registry.claim_refusal("bob", oak, on(1000)) is not none
+}
+
+test "a clock that has been reset doesn't cut short the rest that a name was reclaimed from" {
+  var registry = Registry.new()
+  registry.claim("ann", oak, on(0))
+  expect registry.release("ann", oak, on(1000)) == on(1090)
+  registry.claim("ann", oak, on(5))
+  _ = give_up(edit registry, oak, each(none, some(elm)), on(5)) catch _ {}
+  expect registry.claim_refusal("bob", oak, on(1001)) is not none
+}
