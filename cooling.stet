@@ -85,6 +85,10 @@ pub type Registry {
   }
   // So that no call can meet those limits by moving them.
   claim every pub method { @policy == old @policy }
+  // No call, whatever its date, ends a hold and leaves the name unprotected.
+  claim every pub method {
+    every name: Name { is_held_or_protected(old self, self, name) }
+  }
 
 // Rests outlast processes, so a registry can be saved. Reading one back tests the claims above.
 pub Registry is Bytes
@@ -581,6 +585,18 @@ pub spec fn has_begun_rest(
       <= now + before.policy.longest_rest
     and until == before.due_end(name, now)
     and after.time_held(name, now) == before.time_held(name, now)
+}
+
+// A name that was held either still is, or rests for its holder until the shortest rest after they
+// took it, and until the end of any rest that they reclaimed it from.
+pub spec fn is_held_or_protected(before: Registry, after: Registry, name: Name) -> Bool {
+  some(:held(hold)) = before.entries.get(name) else return true
+  is_untouched(before, after, name) or every time: Moment {
+    if time < hold.since + before.policy.shortest_rest
+        or hold.interrupted is some(earlier) and time < earlier.until {
+      after.is_resting_for(hold.owner, name, time)
+    }
+  }
 }
 
 // When a held name's rest would end if it were given up now, and nobody looked it up.

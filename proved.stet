@@ -83,8 +83,8 @@ pub fn hold_then_release(
 }
 
 // Whichever order an owner's dates are in, nobody else gets their name until the shortest rest has
-// passed since they took it, and since they left it by a release or a rename to `successor`. The
-// exception is dates so far apart that the longest rest runs out first (see NOTES.md).
+// passed since they took it, and since they left it by a release or a rename to `successor`. If
+// they took it back while it rested, nobody gets it before that rest would have ended.
 pub fn hold_then_change_hands(
   edit registry: Registry,
   owner: Str,
@@ -99,10 +99,11 @@ pub fn hold_then_change_hands(
   require stranger != owner
 
   claim if succeeds {
-    taken_at >= min(
-      max(claimed_at, left_at) + registry.policy.shortest_rest,
-      left_at + registry.policy.longest_rest,
-    )
+    taken_at >= max(claimed_at, left_at) + registry.policy.shortest_rest
+  }
+
+  claim if succeeds and (old registry).status(name, claimed_at) is :resting(interrupted) {
+    taken_at >= interrupted.until
   }
 
   registry.claim(owner, name, claimed_at)
