@@ -3,7 +3,6 @@
 ## Open questions about the spec
 - **Is a release beyond the cap refused, as a rename is?** The spec only names renames. Here it is, since the alternatives are to break the cap or to cut a rest short. So an owner who leaves with many names has to release them a few at a time, and holds the others until then.
 - **Which gives way when a release at the cap is dated too late, rule 2 or rule 6?** With a cap of 1, release x on day 1 and y on "day 1000", and someone else can claim x on day 2. The registry has no clock, so it has to take day 1000 as true and accept the release. Back on day 2, x is then either free early or a second resting name. Here the cap wins, which also bounds each owner's memory. Keeping x would protect an owner from a bad clock, but would let their resting names exceed the cap.
-- **Should a release be refused if it's dated long before its claim?** Claim x on day 1000 and release it on "day 0", as a clock that has been reset would, and x is free at once. One of the dates is wrong, and the registry can't tell which. Here the longest rest counts from the release's date, so that a claim with a date in the future can't lock a name away. Refusing the release, or the rename, would protect the name. But it needs a new `Refusal`, and the owner of such a claim couldn't give the name up until its date.
 - **Should a rest that other people's lookups have extended still count toward the cap?** Here it does, since the spec caps resting names. So anyone who keeps looking up an owner's old names can keep them at the cap, and unable to rename to a new name, for the longest rest. Leaving such rests out would let an owner's resting names exceed the cap.
 - **Should `Name.typed` merge look-alikes?** Here "ann" with a zero-width space, or in full-width letters, is another name, which anyone can take while "ann" rests. They don't get what's sent to "ann", but they can pass for its owner. Turkish "IŞIK" and "ışık" are two names as well. Merging them would change the keys of names that are already saved, and some of those could collide.
 - **Should saved bytes have a checksum?** Here that's left to whatever stores them. A damaged byte can leave a valid registry in which a name is free or has another owner. A checksum needs calls of its own to save and read, and a second format.
@@ -14,21 +13,24 @@
 1. A name has at most one owner, and nobody but that owner can make them lose it.
 2. While a name rests, only its last owner can take it. Once the rest is over, anyone can.
 3. A name that I held for longer never earns a shorter rest, and nothing that others do cuts its rest short.
-4. However often a name is looked up, its rest ends by the cap.
+4. No rest ends later than the longest rest after its release's date, however often the name is looked up.
 5. My old name forwards to the name that I have now, through all my later renames. It never leads to someone else's name, or round in a loop.
 6. No owner has more resting names than the cap.
 7. A request that's refused changes nothing.
+8. When I give up a name, whatever the date on that call, it starts a rest that lasts until at least the shortest rest after I took it, and no less than the rest that I reclaimed it from.
+9. A call whose dates are in order is never too early.
 
 ## Other rules
 - A name is free from the very moment that its rest ends, and stops forwarding then. A lookup after that doesn't revive it.
 - Renaming back to one of your resting names is allowed at the cap, since it only swaps one rest for another.
 - Claiming a name that you hold is refused, and so is renaming to one, even the same one in another case.
-- If a rename has several faults, the refusal is about the old name first, then the new one, and then the cap.
-- A reclaimed name keeps the time that it was held before, and its next rest ends no earlier than the one that was interrupted, within the longest rest. A name that came free starts afresh, even for its last owner.
+- If a release or a rename has several faults, the refusal is about the old name first (`:not_yours`, and then `:too_early_until`), then the new one, and then the cap.
+- A reclaimed name keeps the time that it was held before, and its next rest ends no earlier than the one that was interrupted. A name that came free starts afresh, even for its last owner.
 - Time held belongs to a name, so a rename doesn't carry it to the new one.
 - If you release the name that an old one forwards to, the old one keeps resting but forwards nowhere. It forwards again if you get that name back.
-- Times needn't arrive in order, and the registry keeps no clock, so one wrong time doesn't affect later calls about other owners' names, except as the next rule says.
-- If a release or a rename is dated before the name's claim, that hold counts as no time, and the rest runs from the claim. It still ends within the longest rest of the date that was given.
+- Times needn't arrive in order, and the registry keeps no clock, so one wrong time doesn't affect later calls about other owners' names, except as the rule on dates that are too late says.
+- If a release or a rename is dated before the name's claim, that hold counts as no time, and the rest runs from the claim.
+- A release or a rename is too early, and is refused, if the rest that it's due would end more than the longest rest after its date. Exactly the longest rest is allowed. The refusal gives the first date that isn't too early, at which the call may still be refused for another reason.
 - A lookup counts if it arrives after the release, even when it's dated before it. A reclaimed name's holds each count in full, even when their dates overlap. Both can only lengthen a rest.
 - Each call judges a rest by its own time, so one that's dated too late can end a rest for good. A claim or a rename ends the rest of the name that it takes, and a sweep ends all that it finds over. A release or a rename that needs room under the cap ends one of the owner's own, the first that was due to end, or any one of those in a tie.
 - The registry keeps no history. A query about an earlier time sees today's holders, and not the rests that have been forgotten.

@@ -24,9 +24,10 @@ pub type Status = free | held(Holding) | resting(Resting)
 pub type Refusal =
   | taken  // Someone else holds the name.
   | already_yours
-  | resting_until(Moment)  // The name is resting for someone else.
-  | not_yours              // The owner doesn't hold the name that they're giving up.
-  | no_room_until(Moment)  // The owner is at the cap, until the first of their rests ends.
+  | resting_until(Moment)    // The name is resting for someone else.
+  | not_yours                // The owner doesn't hold the name that they're giving up.
+  | no_room_until(Moment)    // The owner is at the cap, until the first of their rests ends.
+  | too_early_until(Moment)  // The name is due a rest that can't end so long after this date.
 
 pub Refusal is Shown {
   fn text(self) -> Text {
@@ -36,6 +37,9 @@ pub Refusal is Shown {
       :resting_until(until) => "that name is resting until {until}"
       :not_yours => "you don't hold that name"
       :no_room_until(until) => "you have too many names resting, until {until}"
+      :too_early_until(until) => {
+        "that date is too early to give up the name, which you can do from {until}"
+      }
     }
   }
 }
@@ -177,7 +181,7 @@ pub fn Registry.claim_refusal(self, owner: Str, name: Name, now: Moment) -> Refu
       :already_yours => @holder(name) == owner
       :taken => @holder(name) is some(holder) and holder != owner
       :resting_until(until) => @free_at(name, now) == until
-      :not_yours | :no_room_until(_) => false
+      :not_yours | :no_room_until(_) | :too_early_until(_) => false
     }
   }
 
@@ -218,10 +222,15 @@ pub fn Registry.claim(edit self, owner: Str, name: Name, now: Moment) fails Refu
 
 // Gives up a name, and returns when its rest is due to end.
 pub fn Registry.release(edit self, owner: Str, name: Name, now: Moment) -> Moment fails Refusal {
-  claim succeeds == ((old self).holder(name) == owner and not (old self).is_at_cap(owner, now))
+  claim succeeds
+    == ((old self).holder(name) == owner
+      and not (old self).is_too_early(name, now)
+      and not (old self).is_at_cap(owner, now))
   claim if fails refusal {
     if (old self).holder(name) != owner {
       refusal is :not_yours
+    } else if (old self).is_too_early(name, now) {
+      refusal is :too_early_until(until) and (old self).is_too_early_until(name, until)
     } else {
       refusal is :no_room_until(until) and (old self).is_at_cap_until(owner, now, until)
     }
@@ -253,7 +262,7 @@ pub fn Registry.release(edit self, owner: Str, name: Name, now: Moment) -> Momen
     }
   }
 
-  if @holder(name) != owner { fail :not_yours }
+  if @give_up_refusal(owner, name, now) is some(refusal) { fail refusal }
   @make_room(owner, now)
   @start_rest(name, none, now)
 }
@@ -264,11 +273,14 @@ pub fn Registry.rename(edit self, owner: Str, from: Name, to: Name, now: Moment)
     fails Refusal {
   claim succeeds
     == ((old self).holder(from) == owner
+      and not (old self).is_too_early(from, now)
       and (old self).is_open_to(owner, to, now)
       and ((old self).is_resting_for(owner, to, now) or not (old self).is_at_cap(owner, now)))
   claim if fails refusal {
     if (old self).holder(from) != owner {
       refusal is :not_yours
+    } else if (old self).is_too_early(from, now) {
+      refusal is :too_early_until(until) and (old self).is_too_early_until(from, until)
     } else if (old self).claim_refusal(owner, to, now) is some(about_to) {
       refusal == about_to
     } else {
@@ -307,7 +319,7 @@ pub fn Registry.rename(edit self, owner: Str, from: Name, to: Name, now: Moment)
     }
   }
 
-  if @holder(from) != owner { fail :not_yours }
+  if @give_up_refusal(owner, from, now) is some(refusal) { fail refusal }
   if @claim_refusal(owner, to, now) is some(refusal) { fail refusal }
 
   // Going back to an old name only swaps one rest for another, so it's allowed even at the cap.
@@ -375,6 +387,17 @@ pub fn Registry.sweep(edit self, now: Moment) -> Size {
   ended.size
 }
 
+// Returns why an owner can't give up a name, apart from the cap, or none if they can.
+fn Registry.give_up_refusal(self, owner: Str, name: Name, now: Moment) -> Refusal? {
+  some(:held(hold)) = @entries.get(name) else return :not_yours
+  if hold.owner != owner { return :not_yours }
+
+  // A rest has to end within the longest rest of its date, and cutting it down to that could leave
+  // it over already. No date before `earliest` is due a different end, so that's the first to fit.
+  earliest = hold.rest_end(@policy, now) - @policy.longest_rest
+  if now < earliest { :too_early_until(earliest) } else { none }
+}
+
 fn Registry.start_hold(edit self, owner: Str, name: Name, now: Moment) {
   claim @policy == old @policy and has_begun_hold(old self, self, owner, name, now)
   claim every other: Name {
@@ -399,6 +422,7 @@ fn Registry.start_hold(edit self, owner: Str, name: Name, now: Moment) {
 // Returns when the rest is due to end.
 fn Registry.start_rest(edit self, name: Name, take successor: Name?, now: Moment) -> Moment {
   proved require @holder(name) is some(owner) and @has_room(owner)
+  proved require not @is_too_early(name, now)
 
   claim @policy == old @policy and has_begun_rest(old self, self, name, now, result)
   claim @entries.get(name) is some(:released(begun))
@@ -418,19 +442,22 @@ fn Registry.start_rest(edit self, name: Name, take successor: Name?, now: Moment
 
 // Returns the rest that follows a hold which ends now.
 fn Hold.rest(self, policy: Policy, take successor: Name?, now: Moment) -> Rest {
-  // A call can be dated before one that it follows, but a hold can't end before it began.
-  left_at = max(now, @since)
-  held_for = (left_at - @since) + (@interrupted?.held_for else 0s)
-
-  var until = left_at + policy.earned_rest(held_for)
-  if @interrupted is some(earlier) { until = max(until, earlier.until) }
-
-  // The limit runs from `now`, so that an earlier call with a date far in the future can't lock the
-  // name away.
-  until = min(until, now + policy.longest_rest)
-
-  Rest { last_owner: @owner, since: now, until, held_for, successor }
+  until = @rest_end(policy, now)
+  Rest { last_owner: @owner, since: now, until, held_for: @held_for(now), successor }
 }
+
+// Returns when the rest that's due to a hold would end, if the hold ended now.
+fn Hold.rest_end(self, policy: Policy, now: Moment) -> Moment {
+  earned_end = @left_at(now) + policy.earned_rest(@held_for(now))
+  if @interrupted is some(earlier) { max(earned_end, earlier.until) } else { earned_end }
+}
+
+fn Hold.held_for(self, now: Moment) -> Duration {
+  (@left_at(now) - @since) + (@interrupted?.held_for else 0s)
+}
+
+// A call can be dated before one that it follows, but a hold can't end before it began.
+fn Hold.left_at(self, now: Moment) -> Moment { max(now, @since) }
 
 // Points an owner's rests that led to `from` at `to`.
 fn Registry.redirect(edit self, owner: Str, from: Name, to: Name) {
@@ -604,7 +631,17 @@ pub spec fn Registry.due_end(self, name: Name, now: Moment) -> Moment {
   claimed_at = if @status(name, now) is :held(holding) { holding.since } else { now }
   earned_end = max(now, claimed_at) + @policy.earned_rest(@time_held(name, now))
   interrupted_end = @interrupted_end(name) else earned_end
-  min(max(earned_end, interrupted_end), now + @policy.longest_rest)
+  max(earned_end, interrupted_end)
+}
+
+// The rest that a held name is due would end more than the longest rest after `now`.
+pub spec fn Registry.is_too_early(self, name: Name, now: Moment) -> Bool {
+  @due_end(name, now) > now + @policy.longest_rest
+}
+
+// Every date before `until` is too early to give up a held name, and no other date is.
+pub spec fn Registry.is_too_early_until(self, name: Name, until: Moment) -> Bool {
+  every time: Moment { @is_too_early(name, time) == (time < until) }
 }
 
 // How long a name's latest owner has held it, counting the holds before each time they reclaimed

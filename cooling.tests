@@ -61,10 +61,11 @@ test "the last owner can reclaim a name at any time in its rest" {
   expect registry.claim("bob", oak, on(500)) fails :taken
 }
 
-test "a claim that's dated far in the future costs no more than the longest rest" {
+test "an owner whose claim is dated far in the future keeps the name until that date is near" {
   var registry = Registry.new()
   registry.claim("ann", oak, on(1_000_000))
-  expect registry.release("ann", oak, on(10)) == on(190)
+  expect registry.release("ann", oak, on(10)) fails :too_early_until(on(999_827))
+  expect registry.holder(oak) == "ann"
 }
 
 test "a refusal can be shown to the owner" {
@@ -72,6 +73,8 @@ test "a refusal can be shown to the owner" {
   expect "{Refusal.taken}" == "that name is taken"
   expect "{Refusal.already_yours}" == "you already hold that name"
   expect "{Refusal.not_yours}" == "you don't hold that name"
+  expect "{Refusal.too_early_until(on(1))}"
+    == "that date is too early to give up the name, which you can do from 1970-01-02T00:00:00.000Z"
 }
 
 // Ann holds ash, and is at her cap, with oak resting until day 117 and elm until day 108.
@@ -326,14 +329,14 @@ test "a lookup that arrives late doesn't shorten a rest" {
   expect registry.free_at(oak, on(115)) == on(129)
 }
 
-test "a wrong date far in the future doesn't stay with a name that's reclaimed" {
+test "a wrong date far in the future stays with a name that's reclaimed, and with no other" {
   var registry = with_oak_resting()
   registry.claim("bob", elm, on(1_000_000))
   _ = registry.release("bob", elm, on(1_000_000))
   expect registry.free_at(oak, on(101)) == on(117)
 
   registry.claim("bob", elm, on(101))
-  expect registry.release("bob", elm, on(101)) == on(281)
+  expect registry.release("bob", elm, on(101)) fails :too_early_until(on(999_827))
 }
 
 test "two rests that end together make room for two more" {
@@ -428,16 +431,6 @@ test "a rest that would run past the end of time stops there" {
   registry.claim("bob", oak, end)
 }
 
-// The registry can't tell this from a claim that's dated far in the future. See the open questions
-// in NOTES.md.
-test "a release that's dated long before its claim rests until the longest rest after that date" {
-  (released, until) = each((827, 1007), (826, 1006), (0, 180))
-  var registry = Registry.new()
-  registry.claim("ann", oak, on(1000))
-  expect registry.release("ann", oak, on(released)) == on(until)
-  registry.claim("bob", oak, on(max(until, 1000)))
-}
-
 // Every time here is true. The request from day 10 just arrives after the claim on day 100.
 test "a name still rests if an old request gives it up" {
   var registry = Registry.new()
@@ -496,4 +489,96 @@ test "a clock that has been reset doesn't cut short the rest that a name was rec
   registry.claim("ann", oak, on(5))
   _ = give_up(edit registry, oak, each(none, some(elm)), on(5)) catch _ {}
   expect registry.claim_refusal("bob", oak, on(1001)) is not none
+}
+
+fn with_oak_claimed_on_day_1000() -> Registry {
+  var registry = Registry.new()
+  registry.claim("ann", oak, on(1000))
+  registry
+}
+
+test "a release that's dated too early is refused, and the hold carries on" {
+  var registry = with_oak_claimed_on_day_1000()
+  expect registry.release("ann", oak, on(0)) fails :too_early_until(on(827))
+  expect registry == with_oak_claimed_on_day_1000()
+  expect registry.claim("bob", oak, on(1000)) fails :taken
+  expect registry.release("ann", oak, on(1010)) == on(1018)
+}
+
+test "a date that's too early is refused after :not_yours, and before a fault of the new name" {
+  var registry = with_oak_claimed_on_day_1000()
+  expect registry.rename("ann", oak, elm, on(0)) fails :too_early_until(on(827))
+  expect registry.status(elm, on(0)) == :free
+
+  registry.claim("bob", elm, on(1000))
+  expect registry.rename("ann", oak, each(elm, oak), on(0)) fails :too_early_until(on(827))
+  expect registry.release("bob", oak, on(0)) fails :not_yours
+  expect registry.rename("bob", oak, ash, on(0)) fails :not_yours
+}
+
+test "a date isn't too early if the rest ends exactly the longest rest after it" {
+  var registry = with_oak_claimed_on_day_1000()
+  (successor, early) = (each(none, some(elm)), each(on(826), on(827) - 1us))
+  expect give_up(edit registry, oak, successor, early) fails :too_early_until(on(827))
+  expect give_up(edit registry, oak, successor, on(827)) == on(1007)
+  registry.claim("bob", oak, on(1007))
+}
+
+test "a reclaimed name can't be given up until its interrupted rest fits in the longest rest" {
+  var registry = Registry.new()
+  registry.claim("ann", oak, on(0))
+  expect registry.release("ann", oak, on(1000)) == on(1090)
+  registry.claim("ann", oak, on(5))
+
+  successor = each(none, some(elm))
+  expect give_up(edit registry, oak, successor, on(5)) fails :too_early_until(on(910))
+  expect give_up(edit registry, oak, successor, on(910)) == on(1090)
+}
+
+// Ann has a cap of 1, and ash rests for her until day 997. She claimed oak on day 1000.
+fn with_no_room_until_day_997() -> Registry {
+  var registry = Registry.new(Policy { max_resting: 1 })
+  registry.claim("ann", ash, on(990))
+  _ = registry.release("ann", ash, on(990))
+  registry.claim("ann", oak, on(1000))
+  registry
+}
+
+test "a date that's too early is refused before the cap is" {
+  var registry = with_no_room_until_day_997()
+  successor = each(none, some(elm))
+  expect give_up(edit registry, oak, successor, on(0)) fails :too_early_until(on(827))
+  expect give_up(edit registry, oak, successor, on(827)) fails :no_room_until(on(997))
+  expect give_up(edit registry, oak, successor, on(1000)) == on(1007)
+}
+
+test "going back to an old name can be too early as well" {
+  var registry = with_no_room_until_day_997()
+  expect registry.rename("ann", oak, ash, on(0)) fails :too_early_until(on(827))
+  expect registry.rename("ann", oak, ash, on(827)) == on(1007)
+}
+
+test "a call that's too early forgets no rest to make room" {
+  var registry = Registry.new(Policy { max_resting: 1 })
+  registry.claim("ann", ash, on(0))
+  _ = registry.release("ann", ash, on(0))
+  registry.claim("ann", oak, on(1000))
+  expect give_up(edit registry, oak, each(none, some(elm)), on(10)) fails :too_early_until(on(827))
+  expect registry.resting_names("ann", on(1)) == [ash]
+}
+
+test "a claim at the end of time can be given up from the longest rest before it" {
+  (start, end) = (Moment.epoch() - 1us * (1 << 59), Moment.epoch() + 1us * (1 << 59))
+  var registry = Registry.new()
+  registry.claim("ann", oak, end)
+  expect registry.release("ann", oak, start) fails :too_early_until(end - day * 180)
+  expect registry.release("ann", oak, end - day * 180) == end
+}
+
+// It's really day 1000, but nothing in the registry shows that.
+test "an early date that isn't refused still starts a rest early" {
+  var registry = Registry.new()
+  registry.claim("ann", oak, on(0))
+  expect registry.release("ann", oak, on(10)) == on(18)
+  registry.claim("bob", oak, on(1000))
 }

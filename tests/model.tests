@@ -78,6 +78,28 @@ data Story {
 
 fn Story.is_resting(self, now: Int) -> Bool { not @is_held and now < @until }
 
+// How long a name has been held if it's given up now, and when the rest that it's due would end.
+fn Story.due(self, rules: Rules, now: Int) -> (Int, Int) {
+  time_held = @time_held + max(now - @since, 0)
+  earned = min(rules.shortest() + time_held * rules.percent / 100, rules.longest_earned())
+  (time_held, max(@until, max(now, @since) + earned))
+}
+
+fn Story.is_too_early(self, rules: Rules, now: Int) -> Bool {
+  @due(rules, now).1 > now + rules.longest()
+}
+
+// Searches for the first date that isn't too early, given one that is.
+fn Story.first_date_in_time(self, rules: Rules, now: Int) -> Int {
+  var early = now, late = max(@since, @until)
+  while late - early > 1 {
+    middle = early + (late - early) / 2
+    if @is_too_early(rules, middle) { early = middle } else { late = middle }
+  }
+
+  late
+}
+
 fn Model.story(self, word: Word) -> Story {
   var story = Story {}
   for at, event in @log {
@@ -88,10 +110,7 @@ fn Model.story(self, word: Word) -> Story {
         story = Story { ..story, owner: who, is_held: true, since: event.time }
       }
       :gave_up(_) => {
-        time_held = story.time_held + max(event.time - story.since, 0)
-        earned = min(@rules.shortest() + time_held * @rules.percent / 100, @rules.longest_earned())
-        wanted = max(story.until, max(event.time, story.since) + earned)
-        until = min(wanted, event.time + @rules.longest())
+        (time_held, until) = story.due(@rules, event.time)
         story = Story { ..story, is_held: false, since: event.time, until, time_held, left_at: at }
       }
       :looked_up => if story.is_resting(event.time) {
@@ -160,6 +179,10 @@ fn Model.take_name(edit self, who: Who, word: Word, now: Int) fails Refusal {
 fn Model.give_up(edit self, who: Who, word: Word, successor: Word?, now: Int, gone: [Word]) -> Reply
     fails Refusal {
   if not @holds(who, word) { fail :not_yours }
+  if @story(word).is_too_early(@rules, now) {
+    fail :too_early_until(moment(@story(word).first_date_in_time(@rules, now)))
+  }
+
   if successor == word { fail :already_yours }
 
   var after = copy self
