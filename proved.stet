@@ -1,5 +1,5 @@
 // Rules about several calls, each stated as a harm that never happens. Users can't import this.
-import ./cooling { Name, Registry, is_untouched }
+import ./cooling { Name, Policy, Registry, is_untouched }
 
 pub type Action = take_name(Name) | release(Name) | rename(Name, Name) | look_up(Name) | sweep
 pub data Call { caller: Text, action: Action, now: Moment }
@@ -23,6 +23,10 @@ fn another_acts(edit registry: Registry, owner: Str, name: Name, later: Moment, 
 
 fn Call.takes(self, name: Name) -> Bool {
   @action is :take_name(wanted) | :rename(_, wanted) and wanted == name
+}
+
+fn Call.gives_up(self, name: Name) -> Bool {
+  @action is :release(given) | :rename(given, _) and given == name
 }
 
 // Returns false if the call was refused.
@@ -124,6 +128,7 @@ fn give_up(
       and every time: Moment { time >= result or registry.is_resting_for(owner, name, time) }
   }
 
+  claim if fails :too_early_until(_) { (old registry).is_too_early(name, now) }
   claim registry.policy == (old registry).policy
 
   if successor is some(to) {
@@ -138,11 +143,56 @@ fn act_while_held(edit registry: Registry, owner: Str, name: Name, call: Call) {
 
   claim is_untouched(old registry, registry, name) and registry.policy == (old registry).policy
 
-  if call.caller == owner and call.action is :release(given) | :rename(given, _) and given == name {
-    return
-  }
+  if call.caller == owner and call.gives_up(name) { return }
 
   _ = make(edit registry, call)
+}
+
+// A release or a rename is never too early if no call that took or gave up the name had a later
+// date. So it isn't when dates are in order, and no lookup, sweep or call about another name can
+// make it so, whatever its date.
+pub fn anyone_acts_then_give_up(
+  policy: Policy,
+  calls: [Call],
+  owner: Str,
+  name: Name,
+  successor: Name?,
+  now: Moment,
+) -> Moment {
+  require calls.all(call => not call.moves_after(name, now))
+
+  claim never (fails :too_early_until(_))
+
+  var registry = Registry.new(policy)
+  for call in calls {
+    invariant is_dated_by(registry, name, now)
+
+    act_by(edit registry, name, now, call)
+  }
+
+  give_up(edit registry, owner, name, successor, now)
+}
+
+fn act_by(edit registry: Registry, name: Name, now: Moment, call: Call) {
+  proved require is_dated_by(registry, name, now) and not call.moves_after(name, now)
+
+  claim is_dated_by(registry, name, now)
+
+  _ = make(edit registry, call)
+}
+
+fn Call.moves_after(self, name: Name, time: Moment) -> Bool {
+  @now > time and (@takes(name) or @gives_up(name))
+}
+
+// A name's hold began by `now`, and no rest of its can run beyond the longest rest after that.
+spec fn is_dated_by(registry: Registry, name: Name, now: Moment) -> Bool {
+  limit = now + registry.policy.longest_rest
+  if registry.status(name, now) is :held(holding) {
+    holding.since <= now and (registry.interrupted_end(name) else limit) <= limit
+  } else {
+    (registry.latest_end(name) else limit) <= limit
+  }
 }
 
 // An owner who takes a name back loses neither the time that they'd held it nor what lookups added,

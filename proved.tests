@@ -30,6 +30,19 @@ test "a name changes hands after its rest" {
   expect registry.holder(oak) == "bob"
 }
 
+test "a name is given up in order, though other dates are wrong" {
+  calls = [
+    Call { caller: "ann", action: :take_name(oak), now: on(0) },
+    Call { caller: "ann", action: :release(oak), now: on(100) },
+    Call { caller: "bob", action: :look_up(oak), now: on(116) },
+    Call { caller: "ann", action: :take_name(ash), now: on(1_000_000) },
+    Call { caller: "ann", action: :take_name(oak), now: on(100) },
+  ]
+
+  to = each(none, some(elm))
+  expect anyone_acts_then_give_up(Policy {}, calls, "ann", oak, to, on(100)) == on(130)
+}
+
 test "two holds add up" {
   var registry = Registry.new()
   (first, second) = (Stay { from: on(0), to: on(100) }, Stay { from: on(120), to: on(130) })
