@@ -1,13 +1,7 @@
 # Notes
 
 ## Open questions about the spec
-- **Is a release beyond the cap refused, as a rename is?** The spec only names renames. Here it is, since the alternatives are to break the cap or to cut a rest short. So an owner who leaves with many names has to release them a few at a time, and holds the others until then.
-- **Which gives way when a release at the cap is dated too late, rule 2 or rule 6?** With a cap of 1, release x on day 1 and y on "day 1000", and someone else can claim x on day 2. The registry has no clock, so it has to take day 1000 as true and accept the release. Back on day 2, x is then either free early or a second resting name. Here the cap wins, which also bounds each owner's memory. Keeping x would protect an owner from a bad clock, but would let their resting names exceed the cap.
-- **Should a rest that other people's lookups have extended still count toward the cap?** Here it does, since the spec caps resting names. So anyone who keeps looking up an owner's old names can keep them at the cap, and unable to rename to a new name, for the longest rest. Leaving such rests out would let an owner's resting names exceed the cap.
-- **Should `Name.typed` merge look-alikes?** Here "ann" with a zero-width space, or in full-width letters, is another name, which anyone can take while "ann" rests. They don't get what's sent to "ann", but they can pass for its owner. Turkish "IŞIK" and "ışık" are two names as well. Merging them would change the keys of names that are already saved, and some of those could collide.
-- **Should saved bytes have a checksum?** Here that's left to whatever stores them. A damaged byte can leave a valid registry in which a name is free or has another owner. A checksum needs calls of its own to save and read, and a second format.
-- **How does a lookup extend a rest?** Here it keeps the name resting until a quiet period after that lookup, up to the cap. So a burst of lookups counts as one, and one early in a long rest changes nothing.
-- **How long is a rest?** The spec gives no numbers, so they're all in a Policy, whose defaults are our guesses.
+None.
 
 ## Rules that must always hold
 1. A name has at most one owner, and nobody but that owner can make them lose it.
@@ -21,7 +15,11 @@
 9. A call whose dates are in order is never too early.
 
 ## Other rules
+- The lengths of rests and the cap are in a Policy, whose defaults are in README.md.
+- A lookup keeps a name resting for the quiet period after it, up to the longest rest. So a burst of lookups counts as one, and one early in a long rest changes nothing.
 - A name is free from the very moment that its rest ends, and stops forwarding then. A lookup after that doesn't revive it.
+- A release beyond the cap is refused, as a rename is. So an owner who leaves with many names releases them a few at a time, and holds the others until then.
+- A rest that lookups have extended counts toward the cap. So anyone who keeps looking up an owner's old names can keep them at the cap for the longest rest.
 - Renaming back to one of your resting names is allowed at the cap, since it only swaps one rest for another.
 - Claiming a name that you hold is refused, and so is renaming to one, even the same one in another case.
 - If a release or a rename has several faults, the refusal is about the old name first (`:not_yours`, and then `:too_early_until`), then the new one, and then the cap.
@@ -33,5 +31,8 @@
 - A release or a rename is too early, and is refused, if the rest that it's due would end more than the longest rest after its date. Exactly the longest rest is allowed. The refusal gives the first date that isn't too early, at which the call may still be refused for another reason.
 - A lookup counts if it arrives after the release, even when it's dated before it. A reclaimed name's holds each count in full, even when their dates overlap. Both can only lengthen a rest.
 - Each call judges a rest by its own time, so one that's dated too late can end a rest for good. A claim or a rename ends the rest of the name that it takes, and a sweep ends all that it finds over. A release or a rename that needs room under the cap ends one of the owner's own, the first that was due to end, or any one of those in a tie.
+- When a release at the cap is dated too late, the cap (rule 6) wins over the rest (rule 2). With a cap of 1, release x on day 1 and y on "day 1000", and someone else can claim x on day 2.
 - The registry keeps no history. A query about an earlier time sees today's holders, and not the rests that have been forgotten.
 - Time ends about 18,000 years after 1970, and so does any rest that would run past that.
+- Look-alike names are the caller's to rule out. To `Name.typed`, "ann" with a zero-width space or in full-width letters is another name, and Turkish "IŞIK" and "ışık" are two names.
+- A checksum is for whatever stores the saved bytes. A damaged byte can leave a valid registry in which a name is free or has another owner.

@@ -357,7 +357,7 @@ fn with_no_room() -> Registry {
   registry
 }
 
-// Keeping oak would put Ann over the cap on day 2. See the open questions in NOTES.md.
+// Keeping oak would put Ann over the cap on day 2. The cap wins (see NOTES.md).
 test "a release or a rename that's dated too late ends a rest of the owner's to make room" {
   var registry = with_no_room()
   _ = if each(true, false) {
