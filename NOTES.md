@@ -1,7 +1,7 @@
 # Notes
 
 ## Open questions about the spec
-None.
+- **Should there be a way to undo a release that's dated far in the future?** Claim x on day 0 and release it on "day 1,000,000", and it rests until day 1,000,090. By rule 8, its owner can reclaim it, but then can't give it up until day 999,910, as if the claim had that date. So nobody else can have it. Undoing that would need a call that's exempt from rule 8, such as one for an administrator.
 
 ## Rules that must always hold
 1. A name has at most one owner, and nobody but that owner can make them lose it.

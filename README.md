@@ -44,11 +44,20 @@ An owner is any text that doesn't change, such as an account's id, and may hold 
 | `claim_refusal(owner, name, now)` | Says why a claim would be refused, without making it. |
 | `sweep(now)` | Forgets the rests that have ended, so that their memory can be reused. Names come free without it. |
 
-The first three can fail with a `Refusal`, which is `:taken`, `:already_yours`, `:not_yours`, `:resting_until(time)` or, at the cap, `:no_room_until(time)`.
+The first three can fail with a `Refusal`, which is `:taken`, `:already_yours`, `:not_yours`, `:resting_until(time)`, `:too_early_until(time)` (see Wrong dates) or, at the cap, `:no_room_until(time)`.
 
-A registry is a plain value. Save it with `bytes.encode(registry)`, and read it with `bytes.try_decode<Registry>(saved)`. It trusts the times that it's given, so take them from your own clock and never from a client. A claim, a release, a rename or a sweep that's dated too late can end a rest early. A release or a rename that's dated too early starts its rest early, so the name may be free at once.
+A registry is a plain value. Save it with `bytes.encode(registry)`, and read it with `bytes.try_decode<Registry>(saved)`.
 
 Most calls take constant time. `rename`, `resting_names` and a `release` at the cap visit the owner's rests, and `sweep` visits every name. An owner's rests include those that have ended and haven't been swept, up to `max_resting` in all, so sweep regularly if that's in the thousands. With a million names, a claim, a rename or a lookup took under a microsecond (test/scale.stet).
+
+## Wrong dates
+A registry has no clock, so take the times that you give it from your own, and never from a client.
+
+A release or a rename is refused with `:too_early_until(time)` if the rest that the name is due would end more than the longest rest after the call's date. That only happens when the call is dated before the name's claim, or before an earlier release of it. With the default policy, a name that's claimed on day 1000 is due a rest until day 1007, so it can't be given up before day 827. Wait for that time, or mend your clock, but don't pass it as the date: it may be in the future.
+
+- An owner whose claim is dated far in the future keeps the name until that date is near. So does one who reclaims a name whose release was dated far in the future.
+- An early date that this rule doesn't catch still starts a rest early, so the name may be free at once. If Ann claims a name on day 0, and her release on day 1000 is dated day 10, its rest ends on day 18.
+- A claim, a release, a rename or a sweep that's dated too late can end a rest early.
 
 ## Policy
 Pass one when you make the registry, as in `Registry.new(Policy { max_resting: 2 })`. It's saved with the registry, and can't be changed later.
@@ -69,13 +78,14 @@ These hold for every policy, and for times in any order. The claims are on each 
 
 - **Owners.** A claim succeeds exactly when the name is free or resting for that owner. A name has one owner at most, since the registry has one entry for it.
 - **Other people.** Nothing that they do takes a name that you hold, whatever times they pass. Nor does it shorten your name's rest or change where it forwards, so you can reclaim it at any time in the shortest rest. The exception is a sweep, or a call that takes that very name, with a time from the future.
-- **A rest's length.** A name that was free rests for exactly what your hold earned under the policy, and a longer hold never earns less. The rest runs from the release, or from the claim if that has the later date, but it always ends within the longest rest of the release's date. A reclaimed name adds up your holds, and its rest ends no earlier than the one that you interrupted, within the longest rest.
-- **Changing hands.** A name that you give up starts a rest that keeps strangers from claiming it until the shortest rest has passed since you took it and since you left it. The exception is a release or a rename that's dated so long before your claim that the longest rest runs out first (see NOTES.md). The calls that can then end a rest early are under Other people and Other names.
+- **A rest's length.** A name that was free rests for exactly what your hold earned under the policy, and a longer hold never earns less. The rest runs from the release, or from the claim if that has the later date. A reclaimed name adds up your holds, and its rest ends no earlier than the one that you interrupted. No rest ends later than the longest rest after its release's date.
+- **Changing hands.** Whatever the date on the call, a name that you give up starts a rest that keeps strangers from claiming it until the shortest rest has passed since you took it and since you left it, and until the end of any rest that you reclaimed it from. The calls that can then end a rest early are under Other people and Other names.
+- **Dates that are too early.** Your release or rename of a name that you hold is refused as too early exactly when its rest would end more than the longest rest after the call's date. That never happens if no call that took or gave up the name had a later date, so it never does when dates are in order.
 - **Lookups.** A lookup extends a rest as the policy says, and changes nothing else. However many there are, the name is free after the longest rest.
 - **Forwarding.** After a rename, the old name forwards to the new one, and follows it through your later renames. It forwards nowhere while you don't hold that name, and resumes when you get it back. No other call moves it, not even one of yours, short of taking the old name back. A name only ever forwards to one that its last owner holds, so forwarding can't loop.
-- **The cap.** No owner has more resting names than the cap. A release or a rename is refused for want of room exactly when it would exceed that.
+- **The cap.** No owner has more resting names than the cap. A release or a rename with no other fault is refused for want of room exactly when it would exceed that.
 - **Other names.** Apart from that forwarding, a claim, a release or a rename leaves the names that it wasn't given alone, with one exception. To make room under the cap, a release or a rename may forget one of the caller's own rests, which has ended by that call's time. If that time is too late, the name comes free early (see NOTES.md).
-- **Refusals.** A refused call changes nothing, and gives the refusal that fits. The time in one is exactly when the name comes free or the owner has room, if nothing else happens.
+- **Refusals.** A refused call changes nothing, and gives the refusal that fits. The time in one is exactly when the name comes free, the owner has room or the date is no longer too early, if nothing else happens.
 - A sweep forgets just the rests that have ended by its time, and changes no name's status from then on.
 - No call changes a registry's policy, and none panics.
 

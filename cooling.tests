@@ -68,6 +68,14 @@ test "an owner whose claim is dated far in the future keeps the name until that 
   expect registry.holder(oak) == "ann"
 }
 
+test "so does one who reclaims a name whose release was dated far in the future" {
+  var registry = Registry.new()
+  registry.claim("ann", oak, on(0))
+  expect registry.release("ann", oak, on(1_000_000)) == on(1_000_090)
+  registry.claim("ann", oak, on(10))
+  expect registry.release("ann", oak, on(10)) fails :too_early_until(on(999_910))
+}
+
 test "a refusal can be shown to the owner" {
   expect "{Refusal.resting_until(on(1))}" == "that name is resting until 1970-01-02T00:00:00.000Z"
   expect "{Refusal.taken}" == "that name is taken"
