@@ -81,7 +81,8 @@ fn Story.is_resting(self, now: Int) -> Bool { not @is_held and now < @until }
 // How long a name has been held if it's given up now, and when the rest that it's due would end.
 fn Story.due(self, rules: Rules, now: Int) -> (Int, Int) {
   time_held = @time_held + max(now - @since, 0)
-  earned = min(rules.shortest() + time_held * rules.percent / 100, rules.longest_earned())
+  share = Int(i128(time_held) * i128(rules.percent) / 100)
+  earned = min(rules.shortest() + share, rules.longest_earned())
   (time_held, max(@until, max(now, @since) + earned))
 }
 
@@ -290,6 +291,32 @@ fn compare(rules: Rules, steps: [Step]) {
 
 test "the registry agrees with the model" (rules: Rules, steps: List<Step>) {
   compare(rules, steps)
+}
+
+test "it agrees when wrong dates add up to centuries of holding" {
+  rules = Rules {
+    tick: :season,
+    to_shortest: 0,
+    to_longest_earned: 0,
+    to_longest: 0,
+    quiet_ticks: 0,
+    percent: 297,
+    cap: 1,
+  }
+
+  (take_fir, release_fir) = (Step.take_name(:ann, :fir), Step.release(:ann, :fir))
+  (early, late) = (Step.misdate_next(:far_early), Step.misdate_next(:far_late))
+  compare(rules, [
+    early,
+    take_fir,
+    release_fir,
+    early,
+    take_fir,
+    late,
+    release_fir,
+    take_fir,
+    release_fir,
+  ])
 }
 
 // Generated lists are mostly too short to reach the cap or a chain of renames.
