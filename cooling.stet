@@ -393,7 +393,7 @@ fn Registry.give_up_refusal(self, owner: Str, name: Name, now: Moment) -> Refusa
   if hold.owner != owner { return :not_yours }
 
   // A rest has to end within the longest rest of its date, and cutting it down to that could leave
-  // it over already. No date before `earliest` is due a different end, so that's the first to fit.
+  // it over already. All the dates that are too early are due the same end.
   earliest = hold.rest_end(@policy, now) - @policy.longest_rest
   if now < earliest { :too_early_until(earliest) } else { none }
 }

@@ -165,6 +165,7 @@ pub fn anyone_acts_then_give_up(
 
   var registry = Registry.new(policy)
   for call in calls {
+    // Only a call that takes or gives up the name can move its dates.
     invariant is_dated_by(registry, name, now)
 
     act_by(edit registry, name, now, call)
