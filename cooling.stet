@@ -70,8 +70,10 @@ pub type Registry {
   entries: Map<Name, Entry>,
   // The names whose entries are rests, by their last owner.
   released_by: Map<Text, Set<Name>>,
+  // The names whose entries are holds, by their owner.
+  held_by: Map<Text, Set<Name>>,
 }
-  // The two maps agree.
+  // The three maps agree.
   claim every name, entry in @entries {
     if entry is :released(rest) {
       @released_by.get(rest.last_owner) is some(released) and released.has(name)
@@ -80,6 +82,14 @@ pub type Registry {
   claim every owner, released in @released_by {
     every name in released {
       @entries.get(name) is some(:released(rest)) and rest.last_owner == owner
+    }
+  }
+  claim every name, entry in @entries {
+    if entry is :held(hold) { @held_by.get(hold.owner) is some(held) and held.has(name) }
+  }
+  claim every owner, held in @held_by {
+    every name in held {
+      @entries.get(name) is some(:held(hold)) and hold.owner == owner
     }
   }
   // No owner is over the cap, and no rest is too long.
@@ -94,14 +104,56 @@ pub type Registry {
     every name: Name { is_held_or_protected(old self, self, name) }
   }
 
-// Rests outlast processes, so a registry can be saved. Reading one back tests the claims above.
+// Rests outlast processes, so a registry can be saved.
 pub Registry is Bytes
+
+// That leaves out `held_by`, which is worked out again as it's read. So bytes from before there was
+// one need no upgrade, even inside a caller's own type, which may not record versions.
+pub Registry is StandIn {
+  fn stand_in(self) -> Saved {
+    Saved { policy: @policy, entries: @entries, released_by: @released_by }
+  }
+
+  fn from_stand_in(take saved: Saved) -> Registry? {
+    Saved { policy, entries, released_by } = take saved
+    held_by = holds_by_owner(entries)
+    Registry { policy, entries, released_by, held_by }
+  }
+}
+
+// Reading one tests these claims, which are Registry's own about the same fields.
+type Saved { policy: Policy, entries: Map<Name, Entry>, released_by: Map<Text, Set<Name>> }
+  claim every name, entry in @entries {
+    if entry is :released(rest) {
+      @released_by.get(rest.last_owner) is some(released) and released.has(name)
+    }
+  }
+  claim every owner, released in @released_by {
+    every name in released {
+      @entries.get(name) is some(:released(rest)) and rest.last_owner == owner
+    }
+  }
+  claim every _, released in @released_by { released.size <= @policy.max_resting }
+  claim every _, entry in @entries {
+    if entry is :released(rest) { rest.until <= rest.since + @policy.longest_rest }
+  }
+
+pub Saved is Bytes
+
+fn holds_by_owner(entries: Map<Name, Entry>) -> Map<Text, Set<Name>> {
+  var held_by = Map<Text, Set<Name>>()
+  for name, entry in entries {
+    if entry is :held(hold) { held_by.get_or_insert(hold.owner, Set()).add(name) }
+  }
+
+  held_by
+}
 
 pub fn Registry.new(policy: Policy = Policy {}) -> Registry {
   claim result.policy == policy
   claim every name: Name, now: Moment { result.status(name, now) is :free }
 
-  Registry { policy, entries: Map(), released_by: Map() }
+  Registry { policy, entries: Map(), released_by: Map(), held_by: Map() }
 }
 
 // Says what state a name is in. Like every query, it doesn't count as a lookup.
@@ -154,6 +206,17 @@ pub fn Registry.free_at(self, name: Name, now: Moment) -> Moment? {
     :held(_) => none
     :resting(resting) => resting.until
   }
+}
+
+// Returns the names that an owner holds, in no particular order.
+pub fn Registry.held_names(self, owner: Str) -> List<Name> {
+  claim every name: Name { result.has(name) == (@holder(name) == owner) }
+  claim every i in 0..result.size {
+    every j in 0..i { result[i] != result[j] }
+  }
+
+  held = @held_by.get(owner) else return []
+  held.keys()
 }
 
 // Returns the names that are resting for an owner, in no particular order.
@@ -399,6 +462,8 @@ fn Registry.give_up_refusal(self, owner: Str, name: Name, now: Moment) -> Refusa
 }
 
 fn Registry.start_hold(edit self, owner: Str, name: Name, now: Moment) {
+  proved require @is_open_to(owner, name, now)
+
   claim @policy == old @policy and has_begun_hold(old self, self, owner, name, now)
   claim every other: Name {
     other == name or @entries.get(other) == (old @entries).get(other)
@@ -416,6 +481,7 @@ fn Registry.start_hold(edit self, owner: Str, name: Name, now: Moment) {
   }
 
   @forget_rest(name)
+  @held_by.get_or_insert(owner, Set()).add(name)
   @entries[name] = :held(Hold { owner, since: now, interrupted })
 }
 
@@ -435,6 +501,7 @@ fn Registry.start_rest(edit self, name: Name, take successor: Name?, now: Moment
 
   some(:held(hold)) = @entries.get(name) else panic("the name is held")
   rest = hold.rest(@policy, successor, now)
+  unlist(edit @held_by, rest.last_owner, name)
   @released_by.get_or_insert(rest.last_owner, Set()).add(name)
   @entries[name] = :released(rest)
   rest.until
@@ -509,10 +576,17 @@ fn Registry.make_room(edit self, owner: Str, now: Moment) fails Refusal {
 // Removes a name's rest, if it has one.
 fn Registry.forget_rest(edit self, name: Name) {
   some(:released(rest)) = @entries.get(name) else return
-  edit released = @released_by[rest.last_owner]
-  released.swap_remove(name)
-  if released.is_empty() { @released_by.swap_remove(rest.last_owner) }
+  unlist(edit @released_by, rest.last_owner, name)
   @entries.swap_remove(name)
+}
+
+// Takes a name off an owner's list, and forgets the owner if it was their last.
+fn unlist(edit lists: Map<Text, Set<Name>>, owner: Str, name: Name) {
+  proved require lists.has(owner)
+
+  edit listed = lists[owner]
+  listed.swap_remove(name)
+  if listed.is_empty() { lists.swap_remove(owner) }
 }
 
 // A rest only forwards while its owner holds the successor, since they may have released that too.

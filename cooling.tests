@@ -38,6 +38,24 @@ test "only its holder can release a name" {
   expect registry.release("ann", oak, on(2)) fails :not_yours
 }
 
+test "an owner's list has just the names that they hold" {
+  var registry = Registry.new()
+  expect registry.held_names("ann") == []
+
+  for name in [oak, elm] { registry.claim("ann", name, on(0)) }
+  registry.claim("bob", fir, on(0))
+  expect registry.held_names("ann").sorted_by(name => name.text[..]) == [elm, oak]
+
+  _ = registry.release("ann", elm, on(1))
+  _ = registry.rename("ann", oak, ash, on(1))
+  expect registry.held_names("ann") == [ash] and registry.held_names("bob") == [fir]
+
+  _ = registry.rename("ann", ash, oak, on(2))
+  expect registry.held_names("ann") == [oak]
+}
+
+test "an owner who holds nothing takes up no list" { expect with_oak_resting().held_by.is_empty() }
+
 test "others can take a released name exactly when its rest ends" {
   var registry = with_oak_resting()
   expect registry.status(oak, on(100)) == :resting(Resting { last_owner: "ann", until: on(117) })
@@ -428,6 +446,36 @@ test "a registry that was saved in the first format still means the same" {
   expect registry.status(oak, on(106))
     == :resting(Resting { last_owner: "ann", until: on(120), forwards_to: ash })
   expect registry.release("ann", elm, on(106)) == on(113)
+}
+
+// The release before accounts could be listed wrote these, so don't write them again either. In
+// them, user-4711 claimed oak on day 0 and renamed it to elm on day 100, and Bob claimed fir on
+// day 0.
+const before_listing: List<Text> = [
+  "83bf34ddb7abed86d10f3d588378eb8edde0b4fc051c00a0e3d08c1d0040c7a119011d00c0b77d12",
+  "070a1d00806ffb240e6249757365722d343731316181d8f3436f616b6681d8f3436f616bc1fab285",
+  "1a02c80bab1c5b99fa9b49757365722d3437313181d8f343656c6d1d008021a8db071d008021a8db",
+  "071d00e06ea3310981d8f343666972c10fa0837001ab1cb3b9e00043626f6281d8f343656c6dc10f",
+  "a0837001ab1cb3b9e01d008021a8db0749757365722d34373131",
+]
+
+fn saved_before_listing() -> List<u8> {
+  codec.from_hex(before_listing.join("")) else panic("it's hex")
+}
+
+test "a registry that was saved before accounts could be listed lists them, and is saved as it was" {
+  registry = bytes.try_decode<Registry>(saved_before_listing()) else panic("it reads back")
+  expect registry.held_names("user-4711") == [elm] and registry.held_names("bob") == [fir]
+  expect bytes.encode(registry) == saved_before_listing()
+}
+
+data Service is Bytes { usernames: Registry }
+
+test "so does one that was saved inside a caller's own type" {
+  // A Service was written as these three bytes, and then its registry.
+  saved = concat([[0x81, 0x61, 0xeb], saved_before_listing()])
+  service = bytes.try_decode<Service>(saved) else panic("it reads back")
+  expect service.usernames.held_names("user-4711") == [elm]
 }
 
 test "a rest that would run past the end of time stops there" {

@@ -265,6 +265,10 @@ fn expect_same_answers(registry: Registry, model: Model, now: Int) {
   for who in Who.all {
     expect Set.of(registry.resting_names(who.name, moment(now)))
       == Set.of(model.resting(who, now).map(name_of))
+
+    held = registry.held_names(who.name)
+    expected = Word.all.filter(word => model.holds(who, word)).map(name_of)
+    expect Set.of(held) == Set.of(expected) and held.size == expected.size
   }
 }
 
