@@ -19,12 +19,15 @@ pub data Holding { owner: Text, since: Moment }
 // A name is free from the moment `until`.
 pub data Resting { last_owner: Text, until: Moment, forwards_to: Name? = none }
 
-pub type Status = free | held(Holding) | resting(Resting)
+// A name whose owner has closed their account rests for nobody. It's free from the moment `until`.
+pub data Retired { until: Moment }
+
+pub type Status = free | held(Holding) | resting(Resting) | retired(Retired)
 
 pub type Refusal =
   | taken  // Someone else holds the name.
   | already_yours
-  | resting_until(Moment)    // The name is resting for someone else.
+  | resting_until(Moment)    // The name is resting for someone else, or is retired.
   | not_yours                // The owner doesn't hold the name that they're giving up.
   | no_room_until(Moment)    // The owner is at the cap, until the first of their rests ends.
   | too_early_until(Moment)  // The name is due a rest that can't end so long after this date.
@@ -61,14 +64,17 @@ data Rest {
   successor: Name?,
 } where held_for >= 0s
 
+// All that's kept of a rest once its owner has closed their account.
+data Retirement { since: Moment, until: Moment }
+
 // A rest stays here after it has ended, until it's replaced or swept, or its owner needs the room.
-type Entry = held(Hold) | released(Rest)
+type Entry = held(Hold) | released(Rest) | retired(Retirement)
 
 pub type Registry {
   pub readonly policy: Policy,
   // Each name has one entry, so it can't have two owners.
   entries: Map<Name, Entry>,
-  // The names whose entries are rests, by their last owner.
+  // The names whose entries are rests, by their last owner. Retired names have none.
   released_by: Map<Text, Set<Name>>,
   // The names whose entries are holds, by their owner.
   held_by: Map<Text, Set<Name>>,
@@ -96,6 +102,13 @@ pub type Registry {
   claim every _, released in @released_by { released.size <= @policy.max_resting }
   claim every _, entry in @entries {
     if entry is :released(rest) { rest.until <= rest.since + @policy.longest_rest }
+  }
+  claim every _, entry in @entries {
+    if entry is :retired(rest) { rest.until <= rest.since + @policy.longest_rest }
+  }
+  // A hold names nobody but its owner, so an id is only kept with that owner's own names.
+  claim every _, entry in @entries {
+    if entry is :held(hold) and hold.interrupted is some(rest) { rest.last_owner == hold.owner }
   }
   // So that no call can meet those limits by moving them.
   claim every pub method { @policy == old @policy }
@@ -137,6 +150,12 @@ type Saved { policy: Policy, entries: Map<Name, Entry>, released_by: Map<Text, S
   claim every _, entry in @entries {
     if entry is :released(rest) { rest.until <= rest.since + @policy.longest_rest }
   }
+  claim every _, entry in @entries {
+    if entry is :retired(rest) { rest.until <= rest.since + @policy.longest_rest }
+  }
+  claim every _, entry in @entries {
+    if entry is :held(hold) and hold.interrupted is some(rest) { rest.last_owner == hold.owner }
+  }
 
 pub Saved is Bytes
 
@@ -167,11 +186,12 @@ pub fn Registry.status(self, name: Name, now: Moment) -> Status {
         forwards_to: @target(rest),
       })
     }
+    some(:retired(rest)) if now < rest.until => :retired(Retired { until: rest.until })
     else => :free
   }
 }
 
-// Returns who holds a name. Nobody holds one that's resting.
+// Returns who holds a name. Nobody holds one that's resting or retired.
 pub fn Registry.holder(self, name: Name) -> Text? {
   claim every now: Moment {
     if @status(name, now) is :held(holding) { result == holding.owner } else { result is none }
@@ -205,6 +225,7 @@ pub fn Registry.free_at(self, name: Name, now: Moment) -> Moment? {
     :free => now
     :held(_) => none
     :resting(resting) => resting.until
+    :retired(retired) => retired.until
   }
 }
 
@@ -251,6 +272,7 @@ pub fn Registry.claim_refusal(self, owner: Str, name: Name, now: Moment) -> Refu
   match @status(name, now) {
     :held(holding) => if holding.owner == owner { :already_yours } else { :taken }
     :resting(resting) if resting.last_owner != owner => :resting_until(resting.until)
+    :retired(retired) => :resting_until(retired.until)
     :resting(_) | :free => none
   }
 }
@@ -394,8 +416,27 @@ pub fn Registry.rename(edit self, owner: Str, from: Name, to: Name, now: Moment)
   @start_rest(from, to, now)
 }
 
-// Call this when something arrives for a name, such as a message or a visit. If the name is
-// resting, it's still in use, so its rest may be extended. Returns its status after that.
+// Retires every name that an owner holds or has resting, and forgets the owner. It can't be undone.
+// Returns those of the names that aren't free yet, each with when its rest is due to end.
+pub fn Registry.close_account(edit self, owner: Str, now: Moment) -> Map<Name, Moment>
+    fails Refusal {
+  held = @held_names(owner)
+  if @closing_refusal(owner, held, now) is some(refusal) { fail refusal }
+
+  // The rests that have ended go too, since they name the owner. They aren't just forgotten, which
+  // would cut them short if this date were too late.
+  released: List<Name> = if @released_by.get(owner) is some(listed) { listed.keys() } else { [] }
+  var ends = Map<Name, Moment>()
+  for name in held + released {
+    until = @retire(name, now)
+    if now < until { ends[name] = until }
+  }
+
+  ends
+}
+
+// Call this when something arrives for a name, such as a message or a visit. If the name is resting
+// or retired, it's still in use, so its rest may be extended. Returns its status after that.
 pub fn Registry.look_up(edit self, name: Name, now: Moment) -> Status {
   claim result == @status(name, now) and @latest_end(name) == (old self).latest_end(name)
   claim every other: Name, time: Moment {
@@ -415,12 +456,21 @@ pub fn Registry.look_up(edit self, name: Name, now: Moment) -> Status {
     self == old self
   }
 
-  if edit @entries.get(name) is some(:released(rest)) and now < rest.until {
-    wanted = min(now + @policy.quiet_period, rest.since + @policy.longest_rest)
-    rest.until = max(rest.until, wanted)
+  edit entry = @entries.get(name) else return :free
+  match edit entry {
+    :released(rest) => rest.until = end_after_lookup(@policy, rest.since, rest.until, now)
+    :retired(rest) => rest.until = end_after_lookup(@policy, rest.since, rest.until, now)
+    :held(_) => {}
   }
 
   @status(name, now)
+}
+
+fn end_after_lookup(policy: Policy, since: Moment, until: Moment, now: Moment) -> Moment {
+  if now >= until { return until }
+
+  wanted = min(now + policy.quiet_period, since + policy.longest_rest)
+  max(until, wanted)
 }
 
 // Forgets the rests that have ended, and returns how many there were. That only saves memory, since
@@ -458,6 +508,18 @@ fn Registry.give_up_refusal(self, owner: Str, name: Name, now: Moment) -> Refusa
   // A rest has to end within the longest rest of its date, and cutting it down to that could leave
   // it over already. All the dates that are too early are due the same end.
   earliest = hold.rest_end(@policy, now) - @policy.longest_rest
+  if now < earliest { :too_early_until(earliest) } else { none }
+}
+
+// Returns why an owner can't give up all of the names that they hold, or none if they can.
+fn Registry.closing_refusal(self, owner: Str, held: [Name], now: Moment) -> Refusal? {
+  var earliest = now
+  for name in held {
+    if @give_up_refusal(owner, name, now) is some(:too_early_until(until)) {
+      earliest = max(earliest, until)
+    }
+  }
+
   if now < earliest { :too_early_until(earliest) } else { none }
 }
 
@@ -505,6 +567,24 @@ fn Registry.start_rest(edit self, name: Name, take successor: Name?, now: Moment
   @released_by.get_or_insert(rest.last_owner, Set()).add(name)
   @entries[name] = :released(rest)
   rest.until
+}
+
+// Takes a name from its owner or its last owner, and returns when its rest is due to end.
+fn Registry.retire(edit self, name: Name, now: Moment) -> Moment {
+  retirement = match @entries[name] {
+    :held(hold) => {
+      unlist(edit @held_by, hold.owner, name)
+      Retirement { since: now, until: hold.rest_end(@policy, now) }
+    }
+    :released(rest) => {
+      unlist(edit @released_by, rest.last_owner, name)
+      Retirement { since: rest.since, until: rest.until }
+    }
+    :retired(_) => panic("the name is someone's")
+  }
+
+  @entries[name] = :retired(retirement)
+  retirement.until
 }
 
 // Returns the rest that follows a hold which ends now.
@@ -575,8 +655,12 @@ fn Registry.make_room(edit self, owner: Str, now: Moment) fails Refusal {
 
 // Removes a name's rest, if it has one.
 fn Registry.forget_rest(edit self, name: Name) {
-  some(:released(rest)) = @entries.get(name) else return
-  unlist(edit @released_by, rest.last_owner, name)
+  match @entries.get(name) {
+    some(:released(rest)) => unlist(edit @released_by, rest.last_owner, name)
+    some(:retired(_)) => {}
+    some(:held(_)) | none => return
+  }
+
   @entries.swap_remove(name)
 }
 
@@ -727,7 +811,7 @@ pub spec fn Registry.time_held(self, name: Name, now: Moment) -> Duration {
       if hold.interrupted is some(rest) { rest.held_for + this_hold } else { this_hold }
     }
     some(:released(rest)) => rest.held_for
-    none => 0s
+    some(:retired(_)) | none => 0s
   }
 }
 

@@ -638,3 +638,171 @@ test "an early date that isn't refused still starts a rest early" {
   expect registry.release("ann", oak, on(10)) == on(18)
   registry.claim("bob", oak, on(1000))
 }
+
+fn ends(pairs: [(Name, Int)]) -> Map<Name, Moment> { Map.of(pairs, pair => (pair.0, on(pair.1))) }
+fn retired_until(days: Int) -> Status { :retired(Retired { until: on(days) }) }
+
+test "a closing retires all of an owner's names at once" {
+  var registry = Registry.new()
+  forty = List.filled_by(40, n => Name.exact("{n}"))
+  for name in forty { registry.claim("ann", name, on(0)) }
+  expect Set.of(registry.held_names("ann")) == Set.of(forty)
+  expect registry.held_names("ann").size == 40
+
+  expect registry.close_account("ann", on(730)) == Map.of(forty, name => (name, on(810)))
+  expect registry.held_names("ann") == [] and registry.resting_names("ann", on(730)) == []
+  expect registry.holder(forty[0]) is none and registry.free_at(forty[0], on(730)) == on(810)
+  expect registry.claim(each("bob", "ann"), forty[0], on(809)) fails :resting_until(on(810))
+  registry.claim("bob", forty[0], on(810))
+}
+
+test "a retired name doesn't forward, even once its old id has the successor again" {
+  var registry = Registry.new()
+  registry.claim("ann", oak, on(0))
+  _ = registry.rename("ann", oak, elm, on(100))
+  expect registry.close_account("ann", on(110)) == ends([(oak, 117), (elm, 118)])
+  expect registry.look_up(oak, on(116)) == retired_until(130)
+
+  registry.claim("ann", elm, on(118))
+  expect registry.forwards_to(oak, on(119)) is none
+  expect registry.rename("ann", elm, oak, on(119)) fails :resting_until(on(130))
+}
+
+test "the longest rest counts from the closing, or from a resting name's own release" {
+  var registry = with_oak_resting()
+  registry.claim("ann", elm, on(0))
+  expect registry.close_account("ann", on(110)) == ends([(oak, 117), (elm, 128)])
+  for days in 110..=270 by 10 {
+    for name in [oak, elm] { expect registry.look_up(name, on(days)) is :retired(_) }
+  }
+
+  expect registry.free_at(oak, on(270)) == on(280) and registry.look_up(oak, on(280)) == :free
+  expect registry.look_up(elm, on(280)) == retired_until(290)
+  expect registry.look_up(elm, on(290)) == :free
+}
+
+test "the cap never refuses a closing, and the id has its whole cap afterward" {
+  var registry = Registry.new(Policy { max_resting: 1 })
+  for name in [ash, oak, elm] { registry.claim("ann", name, on(0)) }
+  _ = registry.release("ann", ash, on(10))
+  expect registry.release("ann", oak, on(10)) fails :no_room_until(on(18))
+  expect registry.close_account("ann", on(10)) == ends([(ash, 18), (oak, 18), (elm, 18)])
+  expect registry.close_account("ann", on(10)).is_empty()
+
+  registry.claim("ann", fir, on(10))
+  expect registry.release("ann", fir, on(10)) == on(17)
+}
+
+test "a closing that's too early for any name is refused whole, until it's in time for all" {
+  var registry = Registry.new()
+  claims = [(ash, 0), (oak, 1000), (elm, 1100)]
+  for (name, days) in if each(true, false) { claims.reversed() } else { copy claims[..] } {
+    registry.claim("ann", name, on(days))
+  }
+
+  before = copy registry
+  early = each(on(0), on(827), on(927) - 1us)
+  expect registry.close_account("ann", early) fails :too_early_until(on(927))
+  expect registry == before and Set.of(registry.held_names("ann")) == Set.of([ash, oak, elm])
+  expect registry.close_account("ann", on(927)) == ends([(ash, 1017), (oak, 1007), (elm, 1107)])
+}
+
+test "a closing keeps the rest that a name was reclaimed from, and the name then starts afresh" {
+  var registry = Registry.new()
+  registry.claim("ann", oak, on(0))
+  _ = registry.release("ann", oak, on(10))
+  _ = registry.look_up(oak, on(17))
+  registry.claim("ann", oak, on(20))
+  expect registry.close_account("ann", on(20)) == ends([(oak, 31)])
+
+  owner = each("bob", "ann")
+  registry.claim(owner, oak, on(31))
+  expect registry.release(owner, oak, on(31)) == on(38)
+}
+
+test "a closing that's dated too late cuts no rest short" {
+  var registry = Registry.new()
+  registry.claim("ann", oak, on(0))
+  _ = registry.release("ann", oak, on(10))
+  expect registry.close_account("ann", on(1000)).is_empty()
+  expect registry.status(oak, on(1000)) == :free
+
+  expect registry.status(oak, on(11)) == retired_until(18)
+  expect registry.claim("bob", oak, on(11)) fails :resting_until(on(18))
+  expect registry.sweep(on(18) - 1us) == 0
+  expect registry.sweep(on(18)) == 1 and registry == Registry.new()
+}
+
+test "an account in an old saved registry can be closed, and its id is then erased" {
+  var registry = bytes.try_decode<Registry>(saved_before_listing()) else panic("it reads back")
+  expect registry.held_names("user-4711") == [elm]
+  expect registry.close_account("user-4711", on(110)) == ends([(oak, 117), (elm, 118)])
+
+  saved = bytes.encode(registry)
+  expect not saved.contains("user-4711")
+
+  restored = bytes.try_decode<Registry>(saved) else panic("it reads back")
+  expect restored.status(oak, on(110)) == retired_until(117)
+  expect restored.status(elm, on(110)) == retired_until(118)
+  expect restored.status(fir, on(110)) == :held(Holding { owner: "bob", since: on(0) })
+}
+
+test "a closing erases the id from a reclaimed name and a rest that has ended, and where they led" {
+  var registry = with_some_of_everything()
+  _ = registry.close_account("ann", each(on(106), on(1000)))
+  saved = bytes.encode(registry)
+  expect not saved.contains("ann") and saved.utf8_lossy().count("ash") == 1
+}
+
+test "closing an account that has nothing changes nothing" {
+  var registry = with_some_of_everything()
+  expect registry.close_account("cy", each(on(-1000), on(106), on(1000))).is_empty()
+  expect registry == with_some_of_everything()
+}
+
+test "a closing leaves someone else's old name alone, though it led to a name that's retired" {
+  var registry = Registry.new()
+  registry.claim("bob", oak, on(0))
+  _ = registry.rename("bob", oak, elm, on(1000))
+  _ = registry.release("bob", elm, on(1000))
+  registry.claim("ann", elm, on(1007))
+  expect registry.close_account("ann", on(1007)) == ends([(elm, 1014)])
+  expect registry.resting_names("bob", on(1007)) == [oak]
+
+  registry.claim("bob", elm, on(1014))
+  expect registry.forwards_to(oak, on(1014)) == elm
+}
+
+test "a release that's dated far in the future only delays a closing if the name is reclaimed" {
+  var registry = Registry.new()
+  registry.claim("ann", oak, on(0))
+  _ = registry.release("ann", oak, on(1_000_000))
+  if each(true, false) {
+    registry.claim("ann", oak, on(10))
+    expect registry.close_account("ann", on(10)) fails :too_early_until(on(999_910))
+  } else {
+    expect registry.close_account("ann", on(10)) == ends([(oak, 1_000_090)])
+  }
+}
+
+test "a closing at the end of time returns no names, since none can rest" {
+  var registry = with_oak_claimed_on_day_1000()
+  expect registry.close_account("ann", Moment.epoch() + 1us * (1 << 59)).is_empty()
+  expect registry.holder(oak) is none
+}
+
+test "saved bytes with a name that's retired for too long aren't read" {
+  var registry = with_oak_resting()
+  _ = registry.close_account("ann", on(110))
+  policy = Policy { longest_earned_rest: day * 7, longest_rest: day * 17 }
+  expect read_back_under(policy, registry) is not none
+  expect read_back_under(Policy { ..policy, longest_rest: day * 17 - 1us }, registry) is none
+}
+
+test "saved bytes in which a hold keeps someone else's id aren't read" {
+  var registry = with_oak_resting()
+  registry.claim("ann", oak, on(110))
+  var saved = bytes.encode(registry)
+  saved[saved.find_bytes("ann") else panic("the owner is saved")] = 'A'
+  expect bytes.try_decode<Registry>(saved) is none
+}

@@ -32,7 +32,7 @@ fn deliver(edit usernames: Registry, username: Str, now: Moment) {
     :resting(resting) if resting.forwards_to is some(target) => {
       "is forwarded to @{target}, and the name rests until {date(resting.until)}"
     }
-    :resting(_) | :free => "bounces"
+    :resting(_) | :retired(_) | :free => "bounces"
   }
 
   say(now, "a message for @{username} {outcome}")
