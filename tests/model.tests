@@ -1,17 +1,22 @@
 // Compares the registry with a slow model, which keeps a log of all that has happened and works out
 // each answer from that. The model counts microseconds, and calls none of the package's code.
 import bytes
-import cooling { Holding, Name, Policy, Refusal, Registry, Resting, Status }
+import cooling { Holding, Name, Policy, Refusal, Registry, Resting, Retired, Status }
 import random
 
-// With so few of each, steps often collide.
-type Who = ann | bob
+// With so few of each, steps often collide. An id is too long to turn up in saved bytes by chance.
+table Who | id: Str {
+  ann     | "account-of-ann"
+  bob     | "account-of-bob"
+}
+
 type Word = oak | elm | ash | fir | yew
 
 type Step =
   | take_name(Who, Word)
   | release(Who, Word)
   | rename(Who, Word, Word)
+  | close(Who)
   | look_up(Word)
   | sweep
   | restart
@@ -56,17 +61,24 @@ fn Rules.longest_earned(self) -> Int { @shortest() + @to_longest_earned * @tick.
 fn Rules.longest(self) -> Int { @longest_earned() + @to_longest * @tick.micros }
 fn Rules.quiet(self) -> Int { @quiet_ticks * @tick.micros }
 
-type Action = took(Who) | gave_up(Word?) | looked_up | forgotten
+type Action = took(Who) | gave_up(Word?) | retired | looked_up | forgotten
 data Event { time: Int, word: Word, action: Action }
 data Model { rules: Rules, log: List<Event> = [] }
 
 // What a call returns.
-type Reply = done | refused(Refusal) | rests_until(Moment) | found(Status) | swept(Int)
+type Reply =
+  | done
+  | refused(Refusal)
+  | rests_until(Moment)
+  | closed(Map<Name, Moment>)
+  | found(Status)
+  | swept(Int)
 
 // This is before every call, so a rest shows then unless it has been forgotten.
 const dawn = -(1 << 58)
 
-// What the log says of one name. `left_at` is where in the log its owner last gave it up.
+// What the log says of one name. `left_at` is where in the log its owner last gave it up. A
+// name that rests with no owner is retired.
 data Story {
   owner: Who? = none,
   is_held: Bool = false,
@@ -114,6 +126,11 @@ fn Model.story(self, word: Word) -> Story {
         (time_held, until) = story.due(@rules, event.time)
         story = Story { ..story, is_held: false, since: event.time, until, time_held, left_at: at }
       }
+      :retired => if story.is_held {
+        story = Story { since: event.time, until: story.due(@rules, event.time).1 }
+      } else {
+        story = Story { since: story.since, until: story.until }
+      }
       :looked_up => if story.is_resting(event.time) {
         wanted = max(story.until, event.time + @rules.quiet())
         story.until = min(wanted, story.since + @rules.longest())
@@ -155,15 +172,18 @@ fn Model.follow(self, who: Who, left_at: Int) -> Word? {
 
 fn Model.status(self, word: Word, now: Int) -> Status {
   story = @story(word)
-  who = story.owner else return :free
+  who = story.owner else {
+    return if now < story.until { :retired(Retired { until: moment(story.until) }) } else { :free }
+  }
+
   if story.is_held {
-    return :held(Holding { owner: who.name, since: moment(story.since) })
+    return :held(Holding { owner: who.id, since: moment(story.since) })
   }
 
   if now >= story.until { return :free }
 
   forwards_to = @follow(who, story.left_at).map(name_of)
-  :resting(Resting { last_owner: who.name, until: moment(story.until), forwards_to })
+  :resting(Resting { last_owner: who.id, until: moment(story.until), forwards_to })
 }
 
 fn Model.take_name(edit self, who: Who, word: Word, now: Int) fails Refusal {
@@ -203,11 +223,27 @@ fn Model.give_up(edit self, who: Who, word: Word, successor: Word?, now: Int, go
   :rests_until(moment(@story(word).until))
 }
 
+fn Model.close(edit self, who: Who, now: Int) -> Reply fails Refusal {
+  stories = Word.all.filter(word => @holds(who, word)).map(word => @story(word))
+  var date = now
+  while stories.first_where(story => story.is_too_early(@rules, date)) is some(story) {
+    date = story.first_date_in_time(@rules, date)
+  }
+
+  if date != now { fail :too_early_until(moment(date)) }
+
+  theirs = Word.all.filter(word => @story(word).owner == who)
+  for word in theirs { @log.push(Event { time: now, word, action: :retired }) }
+  retired = theirs.filter(word => @status(word, now) is :retired(_))
+  :closed(Map.of(retired, word => (name_of(word), moment(@story(word).until))))
+}
+
 fn Model.apply(edit self, step: Step, now: Int, gone: [Word]) -> Reply fails Refusal {
   match step {
     :take_name(who, word) => @take_name(who, word, now)
     :release(who, word) => return @give_up(who, word, none, now, gone)
     :rename(who, from, to) => return @give_up(who, from, to, now, gone)
+    :close(who) => return @close(who, now)
     :look_up(word) => {
       @log.push(Event { time: now, word, action: :looked_up })
       return :found(@status(word, now))
@@ -239,10 +275,15 @@ fn registry_with(rules: Rules) -> Registry {
 
 fn apply(edit registry: Registry, step: Step, now: Moment) -> Reply fails Refusal {
   match step {
-    :take_name(who, word) => registry.claim(who.name, name_of(word), now)
-    :release(who, word) => return :rests_until(registry.release(who.name, name_of(word), now))
+    :take_name(who, word) => registry.claim(who.id, name_of(word), now)
+    :release(who, word) => return :rests_until(registry.release(who.id, name_of(word), now))
     :rename(who, from, to) => {
-      return :rests_until(registry.rename(who.name, name_of(from), name_of(to), now))
+      return :rests_until(registry.rename(who.id, name_of(from), name_of(to), now))
+    }
+    :close(who) => {
+      ends = registry.close_account(who.id, now)
+      expect not bytes.encode(registry).contains(who.id)
+      return :closed(ends)
     }
     :look_up(word) => return :found(registry.look_up(name_of(word), now))
     :sweep => return :swept(registry.sweep(now))
@@ -263,10 +304,10 @@ fn expect_same_answers(registry: Registry, model: Model, now: Int) {
   }
 
   for who in Who.all {
-    expect Set.of(registry.resting_names(who.name, moment(now)))
+    expect Set.of(registry.resting_names(who.id, moment(now)))
       == Set.of(model.resting(who, now).map(name_of))
 
-    held = registry.held_names(who.name)
+    held = registry.held_names(who.id)
     expected = Word.all.filter(word => model.holds(who, word)).map(name_of)
     expect Set.of(held) == Set.of(expected) and held.size == expected.size
   }
@@ -363,10 +404,9 @@ test "it agrees over long histories under any policy" (rules: Rules, seed: u32) 
   compare(rules, long_history(edit rng))
 }
 
-test "it agrees when times go back, and some dates are wrong" (rules: Rules, seed: u32) {
-  var rng = random.new(seed)
+fn with_wrong_dates(history: [Step], edit rng: random.Rng) -> List<Step> {
   var steps = List<Step>()
-  for step in long_history(edit rng) {
+  for step in history {
     match rng.below(16) {
       0 => steps.push(:go_back(rng.below(7)))
       1..=2 => steps.push(:misdate_next(Slip.all[rng.below(4)]))
@@ -376,5 +416,34 @@ test "it agrees when times go back, and some dates are wrong" (rules: Rules, see
     steps.push(step)
   }
 
-  compare(rules, steps)
+  steps
+}
+
+test "it agrees when times go back, and some dates are wrong" (rules: Rules, seed: u32) {
+  var rng = random.new(seed)
+  history = long_history(edit rng)
+  compare(rules, with_wrong_dates(history, edit rng))
+}
+
+// A closing leaves its owner with nothing, so these histories have more claims too.
+fn with_closings(history: [Step], edit rng: random.Rng) -> List<Step> {
+  var steps = List<Step>()
+  for step in history {
+    who = Who.all[rng.below(2)]
+    match rng.below(16) {
+      0 => steps.push(:close(who))
+      1..=3 => steps.push(:take_name(who, Word.all[rng.below(5)]))
+      else => {}
+    }
+
+    steps.push(step)
+  }
+
+  steps
+}
+
+test "it agrees when accounts are closed" (rules: Rules, seed: u32, has_wrong_dates: Bool) {
+  var rng = random.new(seed)
+  history = with_closings(long_history(edit rng), edit rng)
+  compare(rules, if has_wrong_dates { with_wrong_dates(history, edit rng) } else { history })
 }
