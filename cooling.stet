@@ -420,16 +420,18 @@ pub fn Registry.rename(edit self, owner: Str, from: Name, to: Name, now: Moment)
 // Returns those of the names that aren't free yet, each with when its rest is due to end.
 pub fn Registry.close_account(edit self, owner: Str, now: Moment) -> Map<Name, Moment>
     fails Refusal {
-  held = @held_names(owner)
-  if @closing_refusal(owner, held, now) is some(refusal) { fail refusal }
+  if @closing_refusal(owner, now) is some(refusal) { fail refusal }
 
   // The rests that have ended go too, since they name the owner. They aren't just forgotten, which
   // would cut them short if this date were too late.
-  released: List<Name> = if @released_by.get(owner) is some(listed) { listed.keys() } else { [] }
+  held = @held_by.swap_remove(owner) else Set()
+  released = @released_by.swap_remove(owner) else Set()
+  theirs = held.union(released)
   var ends = Map<Name, Moment>()
-  for name in held + released {
-    until = @retire(name, now)
-    if now < until { ends[name] = until }
+  for name in theirs {
+    retirement = @entries[name].retirement(@policy, now)
+    @entries[name] = :retired(retirement)
+    if now < retirement.until { ends[name] = retirement.until }
   }
 
   ends
@@ -512,7 +514,8 @@ fn Registry.give_up_refusal(self, owner: Str, name: Name, now: Moment) -> Refusa
 }
 
 // Returns why an owner can't give up all of the names that they hold, or none if they can.
-fn Registry.closing_refusal(self, owner: Str, held: [Name], now: Moment) -> Refusal? {
+fn Registry.closing_refusal(self, owner: Str, now: Moment) -> Refusal? {
+  held = try @held_by.get(owner)
   var earliest = now
   for name in held {
     if @give_up_refusal(owner, name, now) is some(:too_early_until(until)) {
@@ -569,22 +572,13 @@ fn Registry.start_rest(edit self, name: Name, take successor: Name?, now: Moment
   rest.until
 }
 
-// Takes a name from its owner or its last owner, and returns when its rest is due to end.
-fn Registry.retire(edit self, name: Name, now: Moment) -> Moment {
-  retirement = match @entries[name] {
-    :held(hold) => {
-      unlist(edit @held_by, hold.owner, name)
-      Retirement { since: now, until: hold.rest_end(@policy, now) }
-    }
-    :released(rest) => {
-      unlist(edit @released_by, rest.last_owner, name)
-      Retirement { since: rest.since, until: rest.until }
-    }
-    :retired(_) => panic("the name is someone's")
+// Returns what's left of an entry if its owner closes their account now.
+fn Entry.retirement(self, policy: Policy, now: Moment) -> Retirement {
+  match self {
+    :held(hold) => Retirement { since: now, until: hold.rest_end(policy, now) }
+    :released(rest) => Retirement { since: rest.since, until: rest.until }
+    :retired(retirement) => retirement
   }
-
-  @entries[name] = :retired(retirement)
-  retirement.until
 }
 
 // Returns the rest that follows a hold which ends now.

@@ -4,6 +4,7 @@ import cooling { Name, Policy, Registry }
 
 const owners = 500_000
 const large_cap = 5000
+const large_account = 500_000
 
 data WrongAnswer { step: Text }
 
@@ -42,6 +43,43 @@ fn many_owners() {
 
   timed("saving and reading", () => bytes.try_decode<Registry>(bytes.encode(registry)) == registry)
   timed("a sweep", () => registry.sweep(on(124)) == owners)
+  timed("{owners} listings", () => {
+    for n in 0..owners {
+      if registry.held_names("{n}") != [name("new", n)] { return false }
+    }
+
+    true
+  })
+
+  timed("{owners} closings", () => {
+    for n in 0..owners {
+      if registry.close_account("{n}", on(200)).get(name("new", n)) != on(217) { return false }
+    }
+
+    true
+  })
+}
+
+// An owner's calls are no slower for all the other names that they hold.
+fn one_large_account() {
+  var registry = Registry.new()
+  timed("{large_account} claims by one owner", () => {
+    for n in 0..large_account { registry.claim("ann", name("n", n), on(0)) }
+    true
+  })
+
+  timed("releasing and reclaiming each", () => {
+    for n in 0..large_account {
+      _ = registry.release("ann", name("n", n), on(100))
+      registry.claim("ann", name("n", n), on(100))
+    }
+
+    true
+  })
+
+  timed("listing them", () => registry.held_names("ann").size == large_account)
+  timed("closing that account", () => registry.close_account("ann", on(200)).size == large_account)
+  timed("sweeping its names", () => registry.sweep(on(227)) == large_account)
 }
 
 // The slowest case, since a rename visits each of its owner's rests.
@@ -59,5 +97,6 @@ fn one_long_chain() {
 
 fn main() {
   many_owners()
+  one_large_account()
   one_long_chain()
 }
