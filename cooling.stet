@@ -116,6 +116,10 @@ pub type Registry {
   claim every pub method {
     every name: Name { is_held_or_protected(old self, self, name) }
   }
+  // Nothing but a closing retires a name.
+  claim every pub method except [close_account] {
+    every name: Name { (old self).is_retired(name) or not @is_retired(name) }
+  }
 
 // Rests outlast processes, so a registry can be saved.
 pub Registry is Bytes
@@ -160,6 +164,16 @@ type Saved { policy: Policy, entries: Map<Name, Entry>, released_by: Map<Text, S
 pub Saved is Bytes
 
 fn holds_by_owner(entries: Map<Name, Entry>) -> Map<Text, Set<Name>> {
+  claim every name, entry in entries {
+    if entry is :held(hold) { result.get(hold.owner) is some(held) and held.has(name) }
+  }
+
+  claim every owner, held in result {
+    every name in held {
+      entries.get(name) is some(:held(hold)) and hold.owner == owner
+    }
+  }
+
   var held_by = Map<Text, Set<Name>>()
   for name, entry in entries {
     if entry is :held(hold) { held_by.get_or_insert(hold.owner, Set()).add(name) }
@@ -420,6 +434,37 @@ pub fn Registry.rename(edit self, owner: Str, from: Name, to: Name, now: Moment)
 // Returns those of the names that aren't free yet, each with when its rest is due to end.
 pub fn Registry.close_account(edit self, owner: Str, now: Moment) -> Map<Name, Moment>
     fails Refusal {
+  claim fails == (old self).is_too_early_to_close(owner, now)
+  claim if fails refusal {
+    refusal is :too_early_until(until) and every time: Moment {
+      (old self).is_too_early_to_close(owner, time) == (time < until)
+    }
+  }
+
+  claim if succeeds { not @mentions(owner) } else { identical(self, old self) }
+  claim every name: Name {
+    if succeeds and (old self).belongs_to(owner, name) {
+      has_retired(old self, self, name, now)
+    } else {
+      is_untouched(old self, self, name)
+    }
+  }
+
+  claim every name: Name {
+    if succeeds {
+      if (old self).belongs_to(owner, name) and @status(name, now) is :retired(retired) {
+        result.get(name) == retired.until
+      } else {
+        not result.has(name)
+      }
+    }
+  }
+
+  // Nobody else's names change, even in where they forward.
+  claim every name: Name, time: Moment {
+    (old self).belongs_to(owner, name) or @status(name, time) == (old self).status(name, time)
+  }
+
   if @closing_refusal(owner, now) is some(refusal) { fail refusal }
 
   // The rests that have ended go too, since they name the owner. They aren't just forgotten, which
@@ -428,7 +473,19 @@ pub fn Registry.close_account(edit self, owner: Str, now: Moment) -> Map<Name, M
   released = @released_by.swap_remove(owner) else Set()
   theirs = held.union(released)
   var ends = Map<Name, Moment>()
+  prove every name: Name { theirs.has(name) == (old self).belongs_to(owner, name) }
   for name in theirs {
+    invariant every other: Name {
+      if theirs.has(other) and not _rest.has(other) {
+        (old @entries).get(other) is some(entry)
+          and @entries.get(other) is some(:retired(done))
+          and done == entry.retirement(@policy, now)
+          and ends.get(other) == if now < done.until { done.until } else { none }
+      } else {
+        @entries.get(other) == (old @entries).get(other) and not ends.has(other)
+      }
+    }
+
     retirement = @entries[name].retirement(@policy, now)
     @entries[name] = :retired(retirement)
     if now < retirement.until { ends[name] = retirement.until }
@@ -454,6 +511,10 @@ pub fn Registry.look_up(edit self, name: Name, now: Moment) -> Status {
       and after.until >= min(now + @policy.quiet_period, @latest_end(name) else now)
       and @time_held(name, now) == (old self).time_held(name, now)
       and @successor(name) == (old self).successor(name)
+  } else if (old self).status(name, now) is :retired(before) {
+    result is :retired(after)
+      and before.until <= after.until <= max(before.until, now + @policy.quiet_period)
+      and after.until >= min(now + @policy.quiet_period, @latest_end(name) else now)
   } else {
     self == old self
   }
@@ -504,6 +565,14 @@ pub fn Registry.sweep(edit self, now: Moment) -> Size {
 
 // Returns why an owner can't give up a name, apart from the cap, or none if they can.
 fn Registry.give_up_refusal(self, owner: Str, name: Name, now: Moment) -> Refusal? {
+  claim if @holder(name) != owner {
+    result is some(:not_yours)
+  } else if @is_too_early(name, now) {
+    result is some(:too_early_until(until)) and @is_too_early_until(name, until)
+  } else {
+    result is none and every later: Moment { later < now or not @is_too_early(name, later) }
+  }
+
   some(:held(hold)) = @entries.get(name) else return :not_yours
   if hold.owner != owner { return :not_yours }
 
@@ -515,9 +584,22 @@ fn Registry.give_up_refusal(self, owner: Str, name: Name, now: Moment) -> Refusa
 
 // Returns why an owner can't give up all of the names that they hold, or none if they can.
 fn Registry.closing_refusal(self, owner: Str, now: Moment) -> Refusal? {
+  claim (result is not none) == @is_too_early_to_close(owner, now)
+  claim if result is some(refusal) {
+    refusal is :too_early_until(until)
+      and every time: Moment { @is_too_early_to_close(owner, time) == (time < until) }
+  }
+
   held = try @held_by.get(owner)
   var earliest = now
   for name in held {
+    invariant earliest >= now
+    invariant every other in held {
+      _rest.has(other) or every time: Moment { time < earliest or not @is_too_early(other, time) }
+    }
+
+    invariant earliest == now or any other in held { @is_too_early_until(other, earliest) }
+
     if @give_up_refusal(owner, name, now) is some(:too_early_until(until)) {
       earliest = max(earliest, until)
     }
@@ -662,6 +744,19 @@ fn Registry.forget_rest(edit self, name: Name) {
 fn unlist(edit lists: Map<Text, Set<Name>>, owner: Str, name: Name) {
   proved require lists.has(owner)
 
+  claim every other: Text {
+    other == owner or identical(lists.get(other), (old lists).get(other))
+  }
+
+  claim if lists.get(owner) is some(left) {
+    left.size == (old lists)[owner].size - (if (old lists)[owner].has(name) { 1 } else { 0 })
+      and every other: Name {
+        left.has(other) == (other != name and (old lists)[owner].has(other))
+      }
+  } else {
+    every other in (old lists)[owner] { other == name }
+  }
+
   edit listed = lists[owner]
   listed.swap_remove(name)
   if listed.is_empty() { lists.swap_remove(owner) }
@@ -701,6 +796,33 @@ fn Registry.first_to_end(self, released: Set<Name>) -> (Name, Moment)? {
 
 pub spec fn Registry.is_resting_for(self, owner: Str, name: Name, now: Moment) -> Bool {
   @status(name, now) is :resting(resting) and resting.last_owner == owner
+}
+
+// An owner holds a name, or it has a rest of theirs, which may have ended.
+pub spec fn Registry.belongs_to(self, owner: Str, name: Name) -> Bool {
+  @holder(name) == owner or @entries.get(name) is some(:released(rest)) and rest.last_owner == owner
+}
+
+// These are all the places in which a registry keeps an id.
+pub spec fn Registry.mentions(self, owner: Str) -> Bool {
+  @held_by.has(owner) or @released_by.has(owner) or any _, entry in @entries {
+    match entry {
+      :held(hold) => hold.owner == owner or hold.interrupted?.last_owner == owner
+      :released(rest) => rest.last_owner == owner
+      :retired(_) => false
+    }
+  }
+}
+
+// A name has been retired, though its rest may have ended.
+pub spec fn Registry.is_retired(self, name: Name) -> Bool {
+  @entries.get(name) is some(:retired(_))
+}
+
+pub spec fn Registry.is_retired_until(self, name: Name, until: Moment) -> Bool {
+  @is_retired(name) and every time: Moment {
+    @status(name, time) == if time < until { :retired(Retired { until }) } else { :free }
+  }
 }
 
 // A name that's resting for an owner forwards to `target` whenever they hold that.
@@ -766,14 +888,25 @@ pub spec fn has_begun_rest(
     and after.time_held(name, now) == before.time_held(name, now)
 }
 
-// A name that was held either still is, or rests for its holder until the shortest rest after they
-// took it, and until the end of any rest that they reclaimed it from.
+// A name that was held is now retired for exactly as long as a release would have had it rest. One
+// that was resting keeps its end, and the limit on how far lookups can move that.
+pub spec fn has_retired(before: Registry, after: Registry, name: Name, now: Moment) -> Bool {
+  if before.entries.get(name) is some(:released(rest)) {
+    after.is_retired_until(name, rest.until) and after.latest_end(name) == before.latest_end(name)
+  } else {
+    after.is_retired_until(name, before.due_end(name, now))
+      and after.latest_end(name) == now + before.policy.longest_rest
+  }
+}
+
+// A name that was held either still is, or rests for its holder or is retired. That lasts until the
+// shortest rest after they took it, and until the end of any rest that they reclaimed it from.
 pub spec fn is_held_or_protected(before: Registry, after: Registry, name: Name) -> Bool {
   some(:held(hold)) = before.entries.get(name) else return true
   is_untouched(before, after, name) or every time: Moment {
     if time < hold.since + before.policy.shortest_rest
         or hold.interrupted is some(earlier) and time < earlier.until {
-      after.is_resting_for(hold.owner, name, time)
+      after.is_resting_for(hold.owner, name, time) or after.status(name, time) is :retired(_)
     }
   }
 }
@@ -794,6 +927,10 @@ pub spec fn Registry.is_too_early(self, name: Name, now: Moment) -> Bool {
 // Every date before `until` is too early to give up a held name, and no other date is.
 pub spec fn Registry.is_too_early_until(self, name: Name, until: Moment) -> Bool {
   every time: Moment { @is_too_early(name, time) == (time < until) }
+}
+
+pub spec fn Registry.is_too_early_to_close(self, owner: Str, now: Moment) -> Bool {
+  any name: Name { @holder(name) == owner and @is_too_early(name, now) }
 }
 
 // How long a name's latest owner has held it, counting the holds before each time they reclaimed
@@ -876,7 +1013,11 @@ pub spec fn has_made_room(
 
 // The moment beyond which no lookup can extend a name's rest.
 pub spec fn Registry.latest_end(self, name: Name) -> Moment? {
-  if @entries.get(name) is some(:released(rest)) { rest.since + @policy.longest_rest } else { none }
+  match @entries.get(name) {
+    some(:released(rest)) => rest.since + @policy.longest_rest
+    some(:retired(rest)) => rest.since + @policy.longest_rest
+    some(:held(_)) | none => none
+  }
 }
 
 spec fn Registry.has_room(self, owner: Str) -> Bool {
