@@ -1,7 +1,14 @@
 // Rules about several calls, each stated as a harm that never happens. Users can't import this.
 import ./cooling { Name, Policy, Registry, is_untouched }
 
-pub type Action = take_name(Name) | release(Name) | rename(Name, Name) | look_up(Name) | sweep
+pub type Action =
+  | take_name(Name)
+  | release(Name)
+  | rename(Name, Name)
+  | close_account
+  | look_up(Name)
+  | sweep
+
 pub data Call { caller: Text, action: Action, now: Moment }
 pub data Stay { from: Moment, to: Moment } where from <= to
 
@@ -16,9 +23,12 @@ pub fn others_act(edit registry: Registry, owner: Str, name: Name, later: Moment
 fn another_acts(edit registry: Registry, owner: Str, name: Name, later: Moment, call: Call) {
   claim is_no_worse(old registry, registry, owner, name, later)
 
-  could_end_rest = call.now > later and (call.takes(name) or call.action is :sweep)
-  is_excepted = could_end_rest and registry.holder(name) != owner
+  is_excepted = call.could_end_rest(name, later) and registry.holder(name) != owner
   if call.caller != owner and not is_excepted { _ = make(edit registry, call) }
+}
+
+fn Call.could_end_rest(self, name: Name, later: Moment) -> Bool {
+  @now > later and (@takes(name) or @action is :sweep)
 }
 
 fn Call.takes(self, name: Name) -> Bool {
@@ -36,6 +46,7 @@ inline fn make(edit registry: Registry, call: Call) -> Bool {
     :take_name(wanted) => registry.claim(caller, wanted, now) catch _ { return false }
     :release(unwanted) => _ = registry.release(caller, unwanted, now) catch _ { return false }
     :rename(from, to) => _ = registry.rename(caller, from, to, now) catch _ { return false }
+    :close_account => _ = registry.close_account(caller, now) catch _ { return false }
     :look_up(sought) => _ = registry.look_up(sought, now)
     :sweep => _ = registry.sweep(now)
   }
@@ -143,7 +154,7 @@ fn act_while_held(edit registry: Registry, owner: Str, name: Name, call: Call) {
 
   claim is_untouched(old registry, registry, name) and registry.policy == (old registry).policy
 
-  if call.caller == owner and call.gives_up(name) { return }
+  if call.caller == owner and (call.gives_up(name) or call.action is :close_account) { return }
 
   _ = make(edit registry, call)
 }
@@ -182,17 +193,43 @@ fn act_by(edit registry: Registry, name: Name, now: Moment, call: Call) {
   _ = make(edit registry, call)
 }
 
+// An owner can always close their account if no call has had a later date, however many names they
+// hold or have resting.
+pub fn anyone_acts_then_close(policy: Policy, calls: [Call], owner: Str, now: Moment) {
+  require calls.all(call => call.now <= now)
+
+  claim succeeds
+
+  var registry = Registry.new(policy)
+  for call in calls {
+    invariant every name: Name { is_dated_by(registry, name, now) }
+
+    act_in_order(edit registry, now, call)
+  }
+
+  _ = registry.close_account(owner, now)
+}
+
+fn act_in_order(edit registry: Registry, now: Moment, call: Call) {
+  proved require call.now <= now and every name: Name { is_dated_by(registry, name, now) }
+
+  claim every name: Name { is_dated_by(registry, name, now) }
+
+  _ = make(edit registry, call)
+}
+
 fn Call.moves_after(self, name: Name, time: Moment) -> Bool {
   @now > time and (@takes(name) or @gives_up(name))
 }
 
-// A name's hold began by `now`, and no rest of its can run beyond the longest rest after that.
+// A name's hold began by `now`, and no rest of its that could be reclaimed can run beyond the
+// longest rest after that.
 spec fn is_dated_by(registry: Registry, name: Name, now: Moment) -> Bool {
   limit = now + registry.policy.longest_rest
   if registry.status(name, now) is :held(holding) {
     holding.since <= now and (registry.interrupted_end(name) else limit) <= limit
   } else {
-    (registry.latest_end(name) else limit) <= limit
+    registry.is_retired(name) or (registry.latest_end(name) else limit) <= limit
   }
 }
 
@@ -310,6 +347,93 @@ fn follow(edit registry: Registry, owner: Str, old_name: Name, latest: Name, cal
 spec fn was_left_for(registry: Registry, owner: Str, old_name: Name, latest: Name) -> Bool {
   registry.holder(old_name) != owner and every time: Moment {
     if registry.is_resting_for(owner, old_name, time) { registry.successor(old_name) == latest }
+  }
+}
+
+// Once an owner has closed their account, nobody gets a name of theirs before the end of the rest
+// that it had, or that a release would have been due. That's so whatever anyone does, even with the
+// closed id, short of a sweep or a call that takes the name with a date after `later`.
+pub fn close_then_anyone_acts(
+  edit registry: Registry,
+  owner: Str,
+  name: Name,
+  now: Moment,
+  later: Moment,
+  calls: [Call],
+) {
+  claim if succeeds and is_owed_rest(old registry, owner, name, now, later) {
+    registry.status(name, later) is :retired(_)
+      and registry.holder(name) is none
+      and registry.forwards_to(name, later) is none
+  }
+
+  _ = registry.close_account(owner, now)
+  for call in calls {
+    invariant if is_owed_rest(old registry, owner, name, now, later) {
+      registry.status(name, later) is :retired(_)
+    }
+
+    act_while_retired(edit registry, name, later, call)
+  }
+}
+
+// A name is resting for an owner at `later`, or would be if they released it at `now`.
+spec fn is_owed_rest(
+  registry: Registry,
+  owner: Str,
+  name: Name,
+  now: Moment,
+  later: Moment,
+) -> Bool {
+  registry.is_resting_for(owner, name, later)
+    or (registry.holder(name) == owner and later < registry.due_end(name, now))
+}
+
+fn act_while_retired(edit registry: Registry, name: Name, later: Moment, call: Call) {
+  claim if (old registry).status(name, later) is :retired(_) {
+    registry.status(name, later) is :retired(_)
+  }
+
+  if not call.could_end_rest(name, later) { _ = make(edit registry, call) }
+}
+
+// Nobody can keep a retired name out of use by looking it up. The longest rest counts from the
+// closing if the name was held, and a closing doesn't move that limit if it was resting.
+pub fn close_then_look_up(
+  edit registry: Registry,
+  owner: Str,
+  name: Name,
+  now: Moment,
+  lookups: [Moment],
+) {
+  spec limit = (old registry).latest_end(name) else (now + (old registry).policy.longest_rest)
+
+  claim if succeeds and (old registry).belongs_to(owner, name) {
+    registry.status(name, limit) is :free
+  }
+
+  _ = registry.close_account(owner, now)
+  for time in lookups {
+    invariant if (old registry).belongs_to(owner, name) { registry.latest_end(name) == limit }
+
+    _ = registry.look_up(name, time)
+  }
+}
+
+// An id that has been closed holds nothing, has no rests at any time, and so has its whole cap.
+pub fn close_then_list(edit registry: Registry, owner: Str, now: Moment, time: Moment) -> Bool {
+  claim if succeeds { result }
+
+  _ = registry.close_account(owner, now)
+  registry.held_names(owner).is_empty() and registry.resting_names(owner, time).is_empty()
+}
+
+pub proof fn a_retired_name_never_forwards(registry: Registry, name: Name, now: Moment) {
+  claim if registry.is_retired(name) {
+    registry.status(name, now) is :retired(_) | :free
+      and registry.forwards_to(name, now) is none
+      and registry.holder(name) is none
+      and every owner: Text { not registry.resting_names(owner, now).has(name) }
   }
 }
 

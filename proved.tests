@@ -14,7 +14,7 @@ fn with_oak_held() -> Registry {
 }
 
 fn bob_meddles() -> List<Call> {
-  actions: List<Action> = [:take_name(oak), :release(oak), :look_up(oak), :sweep]
+  actions: List<Action> = [:take_name(oak), :release(oak), :look_up(oak), :close_account, :sweep]
   actions.map(action => Call { caller: "bob", action, now: on(101) })
 }
 
@@ -66,4 +66,28 @@ test "an old name follows its owner" {
   calls = bob_meddles() + [Call { caller: "ann", action: :rename(elm, ash), now: on(102) }]
   expect rename_then_anyone_acts(edit registry, "ann", oak, elm, on(100), calls) == ash
   expect registry.forwards_to(oak, on(102)) == ash
+}
+
+test "an account is closed in order" {
+  calls = [Call { caller: "ann", action: :take_name(oak), now: on(0) }] + bob_meddles()
+  anyone_acts_then_close(Policy {}, calls, "ann", on(101))
+}
+
+test "a retired name is kept from everyone" {
+  var registry = with_oak_held()
+  calls = bob_meddles() + [Call { caller: "ann", action: :take_name(oak), now: on(102) }]
+  close_then_anyone_acts(edit registry, "ann", oak, on(100), on(116), calls)
+  expect registry.status(oak, on(116)) is :retired(_)
+}
+
+test "lookups of a retired name stop at the longest rest" {
+  var registry = with_oak_held()
+  close_then_look_up(edit registry, "ann", oak, on(100), List.filled_by(200, n => on(100 + n)))
+  expect registry.free_at(oak, on(100)) == on(280)
+}
+
+test "a closed id has nothing" {
+  var registry = with_oak_held()
+  _ = registry.rename("ann", oak, elm, on(100))
+  expect close_then_list(edit registry, "ann", on(101), on(101))
 }
