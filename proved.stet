@@ -201,11 +201,7 @@ pub fn anyone_acts_then_close(policy: Policy, calls: [Call], owner: Str, now: Mo
   claim succeeds
 
   var registry = Registry.new(policy)
-  for call in calls {
-    invariant every name: Name { is_dated_by(registry, name, now) }
-
-    act_in_order(edit registry, now, call)
-  }
+  for call in calls { act_in_order(edit registry, now, call) }
 
   _ = registry.close_account(owner, now)
 }
