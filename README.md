@@ -48,7 +48,7 @@ An owner is any text that doesn't change, such as an account's id, and may hold 
 
 The first four can fail with a `Refusal`, which is `:taken`, `:already_yours`, `:not_yours`, `:resting_until(time)`, `:too_early_until(time)` (see Wrong dates) or, at the cap, `:no_room_until(time)`.
 
-A registry is a plain value. Save it with `bytes.encode(registry)`, and read it with `bytes.try_decode<Registry>(saved)`. What earlier versions saved still opens, but they can't read a registry that has a retired name. If your program ran `stet accept` with a version that had no `held_names`, `stet check` stops until you confirm that `Registry` is now read as `Saved`. The bytes are the same, so give one `stet accept` command all the words with `:same` or `=` that the two ask for, and none with `:lost`.
+A registry is a plain value. Save it with `bytes.encode(registry)`, and read it with `bytes.try_decode<Registry>(saved)`. What earlier versions saved still opens, but they can't read a registry that has a retired name. If your program ran `stet accept` with a version that had no `held_names`, `stet check` stops until you confirm that `Registry` is now read as `Saved`. The bytes are the same, so run `stet accept` with each `:same` and `=` that its errors suggest, all in one command, and never with `:lost`.
 
 Most calls take constant time. `rename`, `resting_names` and a `release` at the cap visit the owner's rests, `held_names` visits the names that they hold, `close_account` visits both, and `sweep` visits every name. An owner's rests include those that have ended and haven't been swept, up to `max_resting` in all, so sweep regularly if that's in the thousands. With a million names, a claim, a rename, a lookup or the closing of a one-name account took about a microsecond or less, and closing an account of 500,000 names took about a quarter of a second (test/scale.stet).
 
