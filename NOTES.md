@@ -1,7 +1,7 @@
 # Notes
 
 ## Open questions about the spec
-None.
+- Should a merge be able to leave an account over the cap? The ticket doesn't mention the cap, and two accounts can have more resting names between them than one may. For now the cap (rule 6) wins: that merge is refused whole with `:no_room_until`, and the first date at which their rests fit. Lookups can put that off for as long as the longest rest.
 
 ## Rules that must always hold
 1. A name has at most one owner, and nobody but that owner can make them lose it.
@@ -15,7 +15,8 @@ None.
 9. A call whose dates are in order is never too early.
 10. Once my account is closed, I hold nothing, and nobody gets any name of mine before the rest that it had, or was due, has ended.
 11. A retired name never forwards or shows who had it, and is free by the longest rest, however often it's looked up.
-12. A closing happens whole or not at all, and changes nobody else's names.
+12. A closing or a merge happens whole or not at all, and changes nobody else's names.
+13. After a merge I still hold every name that either account held, and no stranger gets a name of mine any sooner because of it.
 
 ## Other rules
 - The lengths of rests and the cap are in a Policy, whose defaults are in README.md.
@@ -37,7 +38,12 @@ None.
 - A closing is the owner's own act, and is final. It retires each name that they hold until the end of the rest that a release would be due, and each of their rests with the end that it has.
 - A closing retires even a rest that's over by its date, though it doesn't return that name. So one that's dated too late cuts no rest short, but the names that were held stay retired until after that date.
 - After a closing, the id is like one that was never seen, and isn't saved as an owner. A retired name keeps neither where it led nor how long it was held.
-- Listing an owner's names and closing their account take time in proportion to that owner's names alone.
+- A merge is the owner's own act, so in the rules above, both accounts' names are theirs. It gives up no name, starts no rest and is never too early.
+- A merge moves each of the duplicate's holds and rests to the other account, with its dates, its time held and where it led. The duplicate's id is then like one that was never seen, and isn't saved as an owner.
+- A merge is refused only if more names are resting for the two accounts at its date than the cap allows. Merging an account into itself, or one that has nothing, changes nothing and is never refused.
+- Rests that are over by a merge's date move too, and stay over. If they don't all fit under the cap, it retires as many as it has to, of either account, starting with the first that was due to end. So a merge that's dated too late frees no name early, but the owner can't reclaim those names, and they don't forward.
+- After a merge, an old name of either account forwards whenever the merged account holds the name that it led to. It doesn't follow a rename that the other account made before the merge.
+- Listing an owner's names and closing their account take time in proportion to that owner's names alone, and a merge to the two accounts' names at most.
 - A lookup counts if it arrives after the release, even when it's dated before it. A reclaimed name's holds each count in full, even when their dates overlap. Both can only lengthen a rest.
 - Each call judges a rest by its own time, so one that's dated too late can end a rest for good. A claim or a rename ends the rest of the name that it takes, and a sweep ends all that it finds over, whether or not they're retired. A release or a rename that needs room under the cap ends one of the owner's own, the first that was due to end, or any one of those in a tie.
 - When a release at the cap is dated too late, the cap (rule 6) wins over the rest (rule 2). With a cap of 1, release x on day 1 and y on "day 1000", and someone else can claim x on day 2.
