@@ -29,7 +29,7 @@ pub type Refusal =
   | already_yours
   | resting_until(Moment)    // The name is resting for someone else, or is retired.
   | not_yours                // The owner doesn't hold the name that they're giving up.
-  | no_room_until(Moment)    // The owner is at the cap, until the first of their rests ends.
+  | no_room_until(Moment)    // The owner would be over the cap, until enough of their rests end.
   | too_early_until(Moment)  // The name is due a rest that can't end so long after this date.
 
 pub Refusal is Shown {
@@ -64,7 +64,7 @@ data Rest {
   successor: Name?,
 } where held_for >= 0s
 
-// All that's kept of a rest once its owner has closed their account.
+// All that's kept of a rest once its owner has closed their account, or a merge had no room for it.
 data Retirement { since: Moment, until: Moment }
 
 // A rest stays here after it has ended, until it's replaced or swept, or its owner needs the room.
@@ -494,6 +494,17 @@ pub fn Registry.close_account(edit self, owner: Str, now: Moment) -> Map<Name, M
   ends
 }
 
+// Moves every name that `duplicate` holds or has resting to `into`, and forgets `duplicate`. The
+// caller has to have checked that one person owns both. It's only refused if the two have more
+// names resting than the cap allows one owner.
+pub fn Registry.merge_account(edit self, duplicate: Str, into: Str, now: Moment) fails Refusal {
+  if duplicate == into { return }
+
+  @make_room_to_merge(duplicate, into, now)
+  @move_rests(duplicate, into)
+  @move_holds(duplicate, into)
+}
+
 // Call this when something arrives for a name, such as a message or a visit. If the name is resting
 // or retired, it's still in use, so its rest may be extended. Returns its status after that.
 pub fn Registry.look_up(edit self, name: Name, now: Moment) -> Status {
@@ -727,6 +738,59 @@ fn Registry.make_room(edit self, owner: Str, now: Moment) fails Refusal {
   (first, until) = @first_to_end(released) else panic("the cap is at least 1")
   if now < until { fail :no_room_until(until) }
   @forget_rest(first)
+}
+
+// Makes sure that two owners' rests fit under one cap, by retiring some that have ended if need be.
+// They aren't just forgotten, which would cut them short if this date were too late.
+fn Registry.make_room_to_merge(edit self, duplicate: Str, into: Str, now: Moment) fails Refusal {
+  var rests = @rest_ends(duplicate) + @rest_ends(into)
+  excess = rests.size - @policy.max_resting
+  if excess <= 0 { return }
+
+  rests.sort_by_int(rest => rest.until.micros())
+  fits_at = rests[excess - 1].until
+  if now < fits_at { fail :no_room_until(fits_at) }
+  for rest in rests[..excess] { @retire_rest(rest.name) }
+}
+
+data RestEnd { name: Name, until: Moment }
+
+// Returns all of an owner's rests, including those that have ended.
+fn Registry.rest_ends(self, owner: Str) -> List<RestEnd> {
+  released = @released_by.get(owner) else return []
+  released.keys().map(name => {
+    :released(rest) = @entries[name] else panic("the name was released")
+    RestEnd { name, until: rest.until }
+  })
+}
+
+fn Registry.retire_rest(edit self, name: Name) {
+  some(:released(rest)) = @entries.get(name) else panic("the name was released")
+  unlist(edit @released_by, rest.last_owner, name)
+  @entries[name] = :retired(Retirement { since: rest.since, until: rest.until })
+}
+
+fn Registry.move_rests(edit self, duplicate: Str, into: Str) {
+  released = @released_by.swap_remove(duplicate) else return
+  for name in released { @entries[name].set_owner(into) }
+  @released_by.get_or_insert(into, Set()).add_all(released)
+}
+
+fn Registry.move_holds(edit self, duplicate: Str, into: Str) {
+  held = @held_by.swap_remove(duplicate) else return
+  for name in held { @entries[name].set_owner(into) }
+  @held_by.get_or_insert(into, Set()).add_all(held)
+}
+
+fn Entry.set_owner(edit self, owner: Str) {
+  match edit self {
+    :held(hold) => {
+      hold.owner = owner
+      if edit hold.interrupted is some(rest) { rest.last_owner = owner }
+    }
+    :released(rest) => rest.last_owner = owner
+    :retired(_) => {}
+  }
 }
 
 // Removes a name's rest, if it has one.

@@ -806,3 +806,192 @@ test "saved bytes in which a hold keeps someone else's id aren't read" {
   saved[saved.find_bytes("ann") else panic("the owner is saved")] = 'A'
   expect bytes.try_decode<Registry>(saved) is none
 }
+
+fn held_since(owner: Str, days: Int) -> Status { :held(Holding { owner, since: on(days) }) }
+
+fn resting_for_ann(days: Int, forwards_to: Name? = none) -> Status {
+  :resting(Resting { last_owner: "ann", until: on(days), forwards_to })
+}
+
+// Ann's second account has held oak since day 0.
+fn with_a_duplicate() -> Registry {
+  var registry = Registry.new()
+  registry.claim("ann-2", oak, on(0))
+  registry
+}
+
+test "a merged name keeps the date that it's been held since, and the rest that it's due" {
+  var registry = with_a_duplicate()
+  registry.claim("ann", elm, on(50))
+  registry.merge_account("ann-2", "ann", on(100))
+  expect registry.status(oak, on(100)) == held_since("ann", 0)
+  expect registry.status(elm, on(100)) == held_since("ann", 50)
+  expect registry.held_names("ann-2") == []
+
+  expect registry.release("ann-2", oak, on(200)) fails :not_yours
+  expect registry.release("ann", oak, on(200)) == on(227)
+}
+
+test "a merged rest forwards, follows later renames, and is the other account's to reclaim" {
+  var registry = with_a_duplicate()
+  _ = registry.rename("ann-2", oak, elm, on(100))
+  registry.merge_account("ann-2", "ann", on(105))
+  expect registry.status(oak, on(105)) == resting_for_ann(117, elm)
+
+  expect registry.rename("ann", elm, fir, on(110)) == on(118)
+  expect registry.forwards_to(oak, on(110)) == fir
+  expect registry.claim(each("bob", "ann-2"), oak, on(111)) fails :resting_until(on(117))
+  registry.claim("ann", oak, on(111))
+  expect registry.release("ann", oak, on(111)) == on(128)
+}
+
+test "a merged rest's longest rest still counts from its release" {
+  var registry = with_a_duplicate()
+  _ = registry.release("ann-2", oak, on(100))
+  registry.merge_account("ann-2", "ann", on(110))
+  for days in 110..=270 by 10 { expect registry.look_up(oak, on(days)) is :resting(_) }
+  expect registry.free_at(oak, on(270)) == on(280) and registry.look_up(oak, on(280)) == :free
+}
+
+test "a merge erases the id from a reclaimed name, which keeps the rest that it interrupted" {
+  var registry = with_a_duplicate()
+  _ = registry.release("ann-2", oak, on(10))
+  _ = registry.look_up(oak, on(17))
+  registry.claim("ann-2", oak, on(20))
+  registry.merge_account("ann-2", "ann", on(20))
+
+  saved = bytes.encode(registry)
+  expect not saved.contains("ann-2")
+
+  var restored = bytes.try_decode<Registry>(saved) else panic("it reads back")
+  expect restored.release("ann", oak, on(20)) == on(31)
+}
+
+// Oak rests for `leaver` until day 557, and led to elm, which `taker` has held since day 510.
+fn with_a_successor_taken(leaver: Str, taker: Str) -> Registry {
+  var registry = Registry.new()
+  registry.claim(leaver, oak, on(0))
+  _ = registry.rename(leaver, oak, elm, on(500))
+  _ = registry.release(leaver, elm, on(500))
+  registry.claim(taker, elm, on(510))
+  registry
+}
+
+test "an old name of either account forwards to a name that the other one held" {
+  (leaver, taker) = each(("ann-2", "ann"), ("ann", "ann-2"))
+  var registry = with_a_successor_taken(leaver, taker)
+  expect registry.forwards_to(oak, on(510)) is none
+  registry.merge_account("ann-2", "ann", on(520))
+  expect registry.status(oak, on(520)) == resting_for_ann(557, elm)
+}
+
+test "it doesn't follow a rename that the other account made before the merge" {
+  var registry = with_a_successor_taken("ann-2", "ann")
+  _ = registry.rename("ann", elm, fir, on(515))
+  registry.merge_account("ann-2", "ann", on(520))
+  expect registry.forwards_to(oak, on(520)) is none and registry.forwards_to(elm, on(520)) == fir
+
+  _ = registry.rename("ann", fir, elm, on(521))
+  expect registry.forwards_to(oak, on(521)) == elm
+}
+
+test "a rest that's over stays over after a merge, and the id starts afresh" {
+  var registry = with_a_duplicate()
+  _ = registry.release("ann-2", oak, on(10))
+  registry.merge_account("ann-2", "ann", on(30))
+  expect registry.status(oak, on(30)) == :free and registry.resting_names("ann", on(30)) == []
+  expect not bytes.encode(registry).contains("ann-2")
+
+  registry.claim("ann-2", oak, on(30))
+  expect registry.release("ann-2", oak, on(30)) == on(37)
+}
+
+test "merged names close with the other account, and nobody else's change" {
+  var registry = Registry.new()
+  for (owner, name) in [("ann", elm), ("ann-2", oak), ("bob", fir)] {
+    registry.claim(owner, name, on(0))
+  }
+
+  before = copy registry
+  registry.merge_account(each("ann", "cy"), "ann", on(50))
+  expect registry == before
+
+  registry.merge_account("ann-2", "ann", on(50))
+  expect registry.close_account("ann-2", on(100)).is_empty()
+  expect registry.close_account("ann", on(100)) == ends([(elm, 117), (oak, 117)])
+  expect registry.status(fir, on(100)) == held_since("bob", 0)
+}
+
+test "merging an account into itself, or one that has nothing, changes nothing even at the cap" {
+  var registry = at_the_cap()
+  (duplicate, into) = each(("ann", "ann"), ("cy", "ann"), ("cy", "di"), ("cy", "cy"))
+  registry.merge_account(duplicate, into, each(on(-1000), on(102), on(1000)))
+  expect bytes.encode(registry) == bytes.encode(at_the_cap())
+}
+
+test "a merge is never too early, and the names are no easier to give up after it" {
+  var registry = with_oak_claimed_on_day_1000()
+  registry.merge_account("ann", "ann-2", on(0))
+  expect registry.release("ann-2", oak, on(0)) fails :too_early_until(on(827))
+}
+
+test "an account in an old saved registry can be merged" {
+  var registry = bytes.try_decode<Registry>(saved_before_listing()) else panic("it reads back")
+  registry.merge_account("user-4711", "ann", on(110))
+  expect registry.status(oak, on(110)) == resting_for_ann(117, elm)
+  expect not bytes.encode(registry).contains("user-4711")
+}
+
+const yew = Name.exact("yew")
+
+// The cap is 2. Ann has oak resting until day 10 and elm until day 8, and her second account has
+// ash resting until day 7 and fir until day 9, and holds yew.
+fn with_both_at_the_cap() -> Registry {
+  var registry = Registry.new(Policy { max_resting: 2 })
+  rests = [("ann", oak, 3), ("ann", elm, 1), ("ann-2", ash, 0), ("ann-2", fir, 2)]
+  for (owner, name, days) in rests {
+    registry.claim(owner, name, on(days))
+    _ = registry.release(owner, name, on(days))
+  }
+
+  registry.claim("ann-2", yew, on(0))
+  registry
+}
+
+test "a merge beyond the cap is refused whole, until enough rests have ended" {
+  var registry = with_both_at_the_cap()
+  early = each(on(3), on(7), on(8) - 1us)
+  expect registry.merge_account("ann-2", "ann", early) fails :no_room_until(on(8))
+  expect registry == with_both_at_the_cap()
+
+  registry.merge_account("ann-2", "ann", on(8))
+  expect Set.of(registry.resting_names("ann", on(8))) == Set.of([oak, fir])
+  expect registry.status(each(ash, elm), on(8)) == :free
+  expect registry.release("ann", yew, on(8)) fails :no_room_until(on(9))
+
+  saved = bytes.encode(registry)
+  expect not saved.contains("ann-2") and bytes.try_decode<Registry>(saved) == registry
+}
+
+test "reclaiming names makes room for a merge" {
+  var registry = with_both_at_the_cap()
+  for name in [ash, fir] { registry.claim("ann-2", name, on(3)) }
+  registry.merge_account("ann-2", "ann", on(3))
+  expect Set.of(registry.held_names("ann")) == Set.of([ash, fir, yew])
+}
+
+test "a merge that's dated too late leaves a rest with its owner, if there's room" {
+  var registry = with_a_duplicate()
+  _ = registry.release("ann-2", oak, on(10))
+  registry.merge_account("ann-2", "ann", on(1000))
+  expect registry.status(oak, on(11)) == resting_for_ann(18)
+}
+
+test "if there isn't, it retires the first rests to end, and frees none early" {
+  var registry = with_both_at_the_cap()
+  registry.merge_account("ann-2", "ann", on(1000))
+  expect Set.of(registry.resting_names("ann", on(4))) == Set.of([oak, fir])
+  expect registry.status(ash, on(4)) == retired_until(7)
+  expect registry.status(elm, on(4)) == retired_until(8)
+  expect registry.claim("bob", ash, on(4)) fails :resting_until(on(7))
+}
