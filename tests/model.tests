@@ -8,6 +8,7 @@ import random
 table Who | id: Str {
   ann     | "account-of-ann"
   bob     | "account-of-bob"
+  cy      | "account-of-cy"
 }
 
 type Word = oak | elm | ash | fir | yew
@@ -17,6 +18,7 @@ type Step =
   | release(Who, Word)
   | rename(Who, Word, Word)
   | close(Who)
+  | merge(Who, Who)
   | look_up(Word)
   | sweep
   | restart
@@ -61,7 +63,7 @@ fn Rules.longest_earned(self) -> Int { @shortest() + @to_longest_earned * @tick.
 fn Rules.longest(self) -> Int { @longest_earned() + @to_longest * @tick.micros }
 fn Rules.quiet(self) -> Int { @quiet_ticks * @tick.micros }
 
-type Action = took(Who) | gave_up(Word?) | retired | looked_up | forgotten
+type Action = took(Who) | gave_up(Word?) | moved_to(Who) | retired | looked_up | forgotten
 data Event { time: Int, word: Word, action: Action }
 data Model { rules: Rules, log: List<Event> = [] }
 
@@ -126,6 +128,7 @@ fn Model.story(self, word: Word) -> Story {
         (time_held, until) = story.due(@rules, event.time)
         story = Story { ..story, is_held: false, since: event.time, until, time_held, left_at: at }
       }
+      :moved_to(who) => story.owner = who
       :retired => if story.is_held {
         story = Story { since: event.time, until: story.due(@rules, event.time).1 }
       } else {
@@ -154,12 +157,15 @@ fn Model.resting(self, who: Who, now: Int) -> List<Word> {
   })
 }
 
-// Follows an owner from the time that they left a name, through each of their later renames.
-fn Model.follow(self, who: Who, left_at: Int) -> Word? {
+// Follows an owner from the time that they left a name, through each of their later renames, and
+// into each account that they've been merged into.
+fn Model.follow(self, left_at: Int) -> Word? {
+  // A rename is logged as giving up one name and then taking the other.
   :gave_up(some(first)) = @log[left_at].action else return none
-  var word = first
-  for at in left_at + 1..@log.size - 1 {
-    // A rename is logged as giving up one name and then taking the other.
+  :took(renamer) = @log[left_at + 1].action else panic("a rename takes a name")
+  var word = first, who = renamer
+  for at in left_at + 1..@log.size {
+    if @log[at].word == @log[left_at].word and @log[at].action is :moved_to(into) { who = into }
     if @log[at].word == word
         and @log[at].action is :gave_up(some(next))
         and @log[at + 1].action == :took(who) {
@@ -182,7 +188,7 @@ fn Model.status(self, word: Word, now: Int) -> Status {
 
   if now >= story.until { return :free }
 
-  forwards_to = @follow(who, story.left_at).map(name_of)
+  forwards_to = @follow(story.left_at).map(name_of)
   :resting(Resting { last_owner: who.id, until: moment(story.until), forwards_to })
 }
 
@@ -238,12 +244,38 @@ fn Model.close(edit self, who: Who, now: Int) -> Reply fails Refusal {
   :closed(Map.of(retired, word => (name_of(word), moment(@story(word).until))))
 }
 
+// Tries the merge on a copy, and keeps it if that leaves the account within the cap. While it would
+// be over it at an earlier time, the first of its rests to end is retired, with ties as above.
+fn Model.merge(edit self, duplicate: Who, into: Who, now: Int, gone: [Word]) fails Refusal {
+  var after = copy self
+  for word in Word.all.filter(word => @story(word).owner == duplicate) {
+    after.log.push(Event { time: now, word, action: :moved_to(into) })
+  }
+
+  var date = now
+  while after.resting(into, date).size > @rules.cap {
+    date =
+      after.resting(into, date).map(rest => @story(rest).until).min() else panic("the cap is 0")
+  }
+
+  if date != now { fail :no_room_until(moment(date)) }
+
+  while after.resting(into, dawn).size > @rules.cap {
+    first = after.resting(into, dawn).min_by(rest => (@story(rest).until, not gone.has(rest)))
+      else panic("the cap is 0")
+    after.log.push(Event { time: now, word: first, action: :retired })
+  }
+
+  self = after
+}
+
 fn Model.apply(edit self, step: Step, now: Int, gone: [Word]) -> Reply fails Refusal {
   match step {
     :take_name(who, word) => @take_name(who, word, now)
     :release(who, word) => return @give_up(who, word, none, now, gone)
     :rename(who, from, to) => return @give_up(who, from, to, now, gone)
     :close(who) => return @close(who, now)
+    :merge(duplicate, into) => @merge(duplicate, into, now, gone)
     :look_up(word) => {
       @log.push(Event { time: now, word, action: :looked_up })
       return :found(@status(word, now))
@@ -285,6 +317,10 @@ fn apply(edit registry: Registry, step: Step, now: Moment) -> Reply fails Refusa
       expect not bytes.encode(registry).contains(who.id)
       return :closed(ends)
     }
+    :merge(duplicate, into) => {
+      registry.merge_account(duplicate.id, into.id, now)
+      expect duplicate == into or not bytes.encode(registry).contains(duplicate.id)
+    }
     :look_up(word) => return :found(registry.look_up(name_of(word), now))
     :sweep => return :swept(registry.sweep(now))
     :restart => {
@@ -319,7 +355,10 @@ fn compare(rules: Rules, steps: [Step]) {
   for step in steps {
     now = (clock + replace(edit slip, 0)) * rules.tick.micros
     reply = apply(edit registry, step, moment(now)) catch refusal { Reply.refused(refusal) }
-    gone = Word.all.filter(word => registry.status(name_of(word), moment(dawn)) is :free)
+    gone = Word.all.filter(word => {
+      registry.status(name_of(word), moment(dawn)) is :free | :retired(_)
+    })
+
     expected = model.apply(step, now, gone) catch refusal { Reply.refused(refusal) }
     expect reply == expected
 
@@ -445,5 +484,34 @@ fn with_closings(history: [Step], edit rng: random.Rng) -> List<Step> {
 test "it agrees when accounts are closed" (rules: Rules, seed: u32, has_wrong_dates: Bool) {
   var rng = random.new(seed)
   history = with_closings(long_history(edit rng), edit rng)
+  compare(rules, if has_wrong_dates { with_wrong_dates(history, edit rng) } else { history })
+}
+
+// Names are also claimed and released at once, so that two accounts' rests often exceed the cap.
+fn with_merges(history: [Step], edit rng: random.Rng) -> List<Step> {
+  var steps = List<Step>()
+  for step in history {
+    (who, word) = (Who.all[rng.below(3)], Word.all[rng.below(5)])
+    match rng.below(16) {
+      0..=2 => steps.push(:merge(who, Who.all[rng.below(3)]))
+      3..=4 => steps.extend([:take_name(who, word), :release(who, word)])
+      else => {}
+    }
+
+    steps.push(step)
+  }
+
+  steps
+}
+
+test "it agrees when accounts are merged" (
+  rules: Rules,
+  seed: u32,
+  has_closings: Bool,
+  has_wrong_dates: Bool,
+) {
+  var rng = random.new(seed)
+  var history = with_merges(long_history(edit rng), edit rng)
+  if has_closings { history = with_closings(history, edit rng) }
   compare(rules, if has_wrong_dates { with_wrong_dates(history, edit rng) } else { history })
 }
