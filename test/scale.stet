@@ -95,8 +95,54 @@ fn one_long_chain() {
   })
 }
 
+// A merge is no slower for all the other names in the registry, or those that the account has.
+fn many_merges() {
+  var registry = Registry.new()
+  for n in 0..owners { registry.claim("{n}", name("n", n), on(0)) }
+  timed("{owners} merges into one account", () => {
+    for n in 0..owners { registry.merge_account("{n}", "ann", on(100)) }
+    true
+  })
+
+  timed("merging that account", () => {
+    registry.merge_account("ann", "bob", on(100))
+    true
+  })
+
+  timed("listing its names", () => registry.held_names("bob").size == owners)
+}
+
+// The slowest merge, since two accounts that are both at the cap have their rests put in order.
+fn two_full_accounts() {
+  cap = large_account / 2
+  var registry = Registry.new(Policy { max_resting: cap })
+  for n in 0..large_account {
+    (owner, now) = (if n < cap { "ann" } else { "ann-2" }, on(0) + 1s * (n * 7919 % large_account))
+    registry.claim(owner, name("n", n), now)
+    _ = registry.release(owner, name("n", n), now)
+  }
+
+  fits_at = on(7) + 1s * (cap - 1)
+  timed("refusing to merge {large_account} rests", () => {
+    registry.merge_account("ann-2", "ann", fits_at - 1us) catch refusal {
+      return refusal == :no_room_until(fits_at)
+    }
+
+    false
+  })
+
+  timed("merging them once half have ended", () => {
+    registry.merge_account("ann-2", "ann", fits_at)
+    true
+  })
+
+  timed("listing the others", () => registry.resting_names("ann", fits_at).size == cap)
+}
+
 fn main() {
   many_owners()
   one_large_account()
   one_long_chain()
+  many_merges()
+  two_full_accounts()
 }
