@@ -112,12 +112,13 @@ pub type Registry {
   }
   // So that no call can meet those limits by moving them.
   claim every pub method { @policy == old @policy }
-  // No call, whatever its date, ends a hold and leaves the name unprotected.
-  claim every pub method {
+  // No call, whatever its date, ends a hold and leaves the name unprotected. A merge moves holds to
+  // another id, and claims that it ends none.
+  claim every pub method except [merge_account] {
     every name: Name { is_held_or_protected(old self, self, name) }
   }
-  // Nothing but a closing retires a name.
-  claim every pub method except [close_account] {
+  // Nothing retires a name but a closing, or a merge that has no room for a rest that's over.
+  claim every pub method except [close_account, merge_account] {
     every name: Name { (old self).is_retired(name) or not @is_retired(name) }
   }
 
@@ -498,6 +499,49 @@ pub fn Registry.close_account(edit self, owner: Str, now: Moment) -> Map<Name, M
 // caller has to have checked that one person owns both. It's only refused if the two have more
 // names resting than the cap allows one owner.
 pub fn Registry.merge_account(edit self, duplicate: Str, into: Str, now: Moment) fails Refusal {
+  claim fails == (old self).is_too_full_to_merge(duplicate, into, now)
+  claim if fails refusal {
+    refusal is :no_room_until(until) and every time: Moment {
+      (old self).is_too_full_to_merge(duplicate, into, time) == (time < until)
+    }
+  }
+
+  claim if fails or duplicate == into or not (old self).mentions(duplicate) {
+    identical(self, old self)
+  } else {
+    not @mentions(duplicate)
+  }
+
+  claim every name: Name {
+    if succeeds and (old self).belongs_to_either(duplicate, into, name) {
+      has_moved(old self, self, into, name)
+        or has_made_room_to_merge(old self, self, duplicate, into, name, now)
+    } else {
+      is_untouched(old self, self, name)
+    }
+  }
+
+  // It retires no more rests than it has to.
+  claim if succeeds and duplicate != into {
+    @rest_count(into)
+      == min((old self).rest_count(duplicate) + (old self).rest_count(into), @policy.max_resting)
+  }
+
+  // An old name of either account forwards just when either held the name that it led to.
+  claim every name: Name, later: Moment {
+    if succeeds and later >= now and @is_resting_for(into, name, later) {
+      successor = (old self).successor(name)
+      is_held = successor is some(target) and (old self).is_held_by_either(duplicate, into, target)
+      @forwards_to(name, later) == if is_held { successor } else { none }
+    }
+  }
+
+  // Nobody else's names change, even in where they forward.
+  claim every name: Name, time: Moment {
+    (old self).belongs_to_either(duplicate, into, name)
+      or @status(name, time) == (old self).status(name, time)
+  }
+
   if duplicate == into { return }
 
   @make_room_to_merge(duplicate, into, now)
@@ -743,20 +787,107 @@ fn Registry.make_room(edit self, owner: Str, now: Moment) fails Refusal {
 // Makes sure that two owners' rests fit under one cap, by retiring some that have ended if need be.
 // They aren't just forgotten, which would cut them short if this date were too late.
 fn Registry.make_room_to_merge(edit self, duplicate: Str, into: Str, now: Moment) fails Refusal {
-  var rests = @rest_ends(duplicate) + @rest_ends(into)
+  proved require duplicate != into
+
+  spec total = (old self).rest_count(duplicate) + (old self).rest_count(into)
+
+  claim fails == (old self).is_too_full_to_merge(duplicate, into, now)
+  claim if fails refusal {
+    refusal is :no_room_until(until) and every time: Moment {
+      (old self).is_too_full_to_merge(duplicate, into, time) == (time < until)
+    }
+  }
+
+  claim if fails or total <= @policy.max_resting {
+    identical(self, old self)
+  } else {
+    @policy == old @policy and @rest_count(duplicate) + @rest_count(into) == @policy.max_resting
+  }
+
+  claim every name: Name {
+    is_untouched(old self, self, name)
+      or has_made_room_to_merge(old self, self, duplicate, into, name, now)
+  }
+
+  rests = @rests_by_end(duplicate, into)
   excess = rests.size - @policy.max_resting
   if excess <= 0 { return }
 
-  rests.sort_by_int(rest => rest.until.micros())
   fits_at = rests[excess - 1].until
+  prove every time: Moment {
+    @is_too_full_to_merge(duplicate, into, time) == (time < fits_at)
+  } by {
+    ends_after(rests, excess - 1, time)
+  }
+
   if now < fits_at { fail :no_room_until(fits_at) }
-  for rest in rests[..excess] { @retire_rest(rest.name) }
+  for at in 0..excess {
+    invariant @policy == old @policy and @rest_count(duplicate) + @rest_count(into) == total - at
+    invariant every i in at..rests.size { is_untouched(old self, self, rests[i].name) }
+    invariant every i in 0..at { has_retired_rest(old self, self, rests[i].name) }
+    invariant every name: Name {
+      is_untouched(old self, self, name) or any i in 0..at { rests[i].name == name }
+    }
+
+    @retire_rest(rests[at].name)
+  }
+}
+
+proof fn ends_after(rests: [RestEnd], at: Int, time: Moment) {
+  require 0 <= at < rests.size
+  require every i in 0..rests.size {
+    every j in 0..i { rests[j].until <= rests[i].until }
+  }
+
+  claim (rests.count(rest => time < rest.until) >= rests.size - at) == (time < rests[at].until)
+
+  count_join(rests[..at], rests[at..], rest => time < rest.until)
+  count_join(rests[..at + 1], rests[at + 1..], rest => time < rest.until)
+}
+
+fn Registry.rests_by_end(self, duplicate: Str, into: Str) -> List<RestEnd> {
+  proved require duplicate != into
+
+  claim result.size == @rest_count(duplicate) + @rest_count(into)
+  claim result.all_distinct(rest => rest.name)
+  claim every i in 0..result.size {
+    every j in 0..i { result[j].until <= result[i].until }
+  }
+
+  claim every rest in result {
+    @rest_end(duplicate, rest.name) == rest.until or @rest_end(into, rest.name) == rest.until
+  }
+
+  claim every name: Name {
+    if @rest_end(duplicate, name) is not none or @rest_end(into, name) is not none {
+      any rest in result { rest.name == name }
+    }
+  }
+
+  claim every time: Moment {
+    result.count(rest => time < rest.until)
+      == @resting_names(duplicate, time).size + @resting_names(into, time).size
+  }
+
+  var rests = @rest_ends(duplicate) + @rest_ends(into)
+  rests.sort_by_int(rest => rest.until.micros())
+  rests
 }
 
 data RestEnd { name: Name, until: Moment }
 
 // Returns all of an owner's rests, including those that have ended.
 fn Registry.rest_ends(self, owner: Str) -> List<RestEnd> {
+  claim result.size == @rest_count(owner) and result.all_distinct(rest => rest.name)
+  claim every rest in result { @rest_end(owner, rest.name) == rest.until }
+  claim every name: Name {
+    @rest_end(owner, name) is none or any rest in result { rest.name == name }
+  }
+
+  claim every time: Moment {
+    result.count(rest => time < rest.until) == @resting_names(owner, time).size
+  }
+
   released = @released_by.get(owner) else return []
   released.keys().map(name => {
     :released(rest) = @entries[name] else panic("the name was released")
@@ -765,21 +896,82 @@ fn Registry.rest_ends(self, owner: Str) -> List<RestEnd> {
 }
 
 fn Registry.retire_rest(edit self, name: Name) {
+  proved require @entries.get(name) is some(:released(_))
+
+  claim @policy == old @policy and has_retired_rest(old self, self, name)
+  claim every other: Name { other == name or is_untouched(old self, self, other) }
+  claim every owner: Text {
+    @rest_count(owner) == (old self).rest_count(owner) - Int((old self).belongs_to(owner, name))
+  }
+
   some(:released(rest)) = @entries.get(name) else panic("the name was released")
   unlist(edit @released_by, rest.last_owner, name)
   @entries[name] = :retired(Retirement { since: rest.since, until: rest.until })
 }
 
 fn Registry.move_rests(edit self, duplicate: Str, into: Str) {
+  proved require duplicate != into
+  proved require @rest_count(duplicate) + @rest_count(into) <= @policy.max_resting
+
+  claim @policy == old @policy and not @released_by.has(duplicate)
+  claim @rest_count(into) == (old self).rest_count(duplicate) + (old self).rest_count(into)
+  claim (old @released_by).has(duplicate) or identical(self, old self)
+  claim every name: Name {
+    if (old self).rest_end(duplicate, name) is not none {
+      has_moved(old self, self, into, name)
+    } else {
+      is_untouched(old self, self, name)
+    }
+  }
+
   released = @released_by.swap_remove(duplicate) else return
-  for name in released { @entries[name].set_owner(into) }
+  set_owners(edit @entries, released, into)
   @released_by.get_or_insert(into, Set()).add_all(released)
 }
 
 fn Registry.move_holds(edit self, duplicate: Str, into: Str) {
+  proved require duplicate != into
+
+  claim @policy == old @policy and identical(@released_by, old @released_by)
+  claim not @held_by.has(duplicate)
+  claim (old @held_by).has(duplicate) or identical(self, old self)
+  claim every name: Name {
+    if (old self).holder(name) == duplicate {
+      has_moved(old self, self, into, name)
+    } else {
+      is_untouched(old self, self, name)
+    }
+  }
+
   held = @held_by.swap_remove(duplicate) else return
-  for name in held { @entries[name].set_owner(into) }
+  set_owners(edit @entries, held, into)
   @held_by.get_or_insert(into, Set()).add_all(held)
+}
+
+fn set_owners(edit entries: Map<Name, Entry>, moving: Set<Name>, owner: Str) {
+  proved require every name in moving { entries.has(name) }
+
+  claim every name: Name {
+    entries.get(name)
+      == if moving.has(name) {
+        with_owner((old entries).get(name), owner)
+      } else {
+        (old entries).get(name)
+      }
+  }
+
+  for name in moving {
+    invariant every other: Name {
+      entries.get(other)
+        == if moving.has(other) and not _rest.has(other) {
+          with_owner((old entries).get(other), owner)
+        } else {
+          (old entries).get(other)
+        }
+    }
+
+    entries[name].set_owner(owner)
+  }
 }
 
 fn Entry.set_owner(edit self, owner: Str) {
@@ -867,6 +1059,14 @@ pub spec fn Registry.belongs_to(self, owner: Str, name: Name) -> Bool {
   @holder(name) == owner or @entries.get(name) is some(:released(rest)) and rest.last_owner == owner
 }
 
+pub spec fn Registry.belongs_to_either(self, duplicate: Str, into: Str, name: Name) -> Bool {
+  @belongs_to(duplicate, name) or @belongs_to(into, name)
+}
+
+pub spec fn Registry.is_held_by_either(self, duplicate: Str, into: Str, name: Name) -> Bool {
+  @holder(name) == duplicate or @holder(name) == into
+}
+
 // These are all the places in which a registry keeps an id.
 pub spec fn Registry.mentions(self, owner: Str) -> Bool {
   @held_by.has(owner) or @released_by.has(owner) or any _, entry in @entries {
@@ -913,6 +1113,12 @@ pub spec fn Registry.is_at_cap(self, owner: Str, now: Moment) -> Bool {
 // If nothing else happens, an owner is at the cap from `now`, and has room from the moment `until`.
 pub spec fn Registry.is_at_cap_until(self, owner: Str, now: Moment, until: Moment) -> Bool {
   now < until and @is_at_cap(owner, until - 1us) and not @is_at_cap(owner, until)
+}
+
+// Two accounts have more names resting between them than one may have.
+pub spec fn Registry.is_too_full_to_merge(self, duplicate: Str, into: Str, now: Moment) -> Bool {
+  duplicate != into
+    and @resting_names(duplicate, now).size + @resting_names(into, now).size > @policy.max_resting
 }
 
 // An owner now holds a name. If it was resting, the hold takes over its time held and the end of
@@ -1075,6 +1281,53 @@ pub spec fn has_made_room(
     }
 }
 
+// All that's stored about a name is as it was, except that its owner is now `into`.
+pub spec fn has_moved(before: Registry, after: Registry, into: Str, name: Name) -> Bool {
+  after.entries.get(name) == with_owner(before.entries.get(name), into)
+}
+
+// Two accounts' rests didn't all fit under the cap, so this one, which had ended by `now`, has been
+// retired with the same dates. None of theirs that ends sooner was kept.
+pub spec fn has_made_room_to_merge(
+  before: Registry,
+  after: Registry,
+  duplicate: Str,
+  into: Str,
+  name: Name,
+  now: Moment,
+) -> Bool {
+  (before.rest_end(duplicate, name) else before.rest_end(into, name)) is some(until)
+    and until <= now
+    and before.rest_count(duplicate) + before.rest_count(into) > before.policy.max_resting
+    and has_retired_rest(before, after, name)
+    and every other: Name {
+      if (before.rest_end(duplicate, other) else before.rest_end(into, other)) is some(other_end) {
+        until <= other_end or after.is_retired(other)
+      }
+    }
+}
+
+pub spec fn has_retired_rest(before: Registry, after: Registry, name: Name) -> Bool {
+  before.entries.get(name) is some(:released(rest))
+    and after.entries.get(name) is some(:retired(retirement))
+    and retirement.since == rest.since
+    and retirement.until == rest.until
+}
+
+// When a rest of an owner's ends or ended, if a name has one.
+pub spec fn Registry.rest_end(self, owner: Str, name: Name) -> Moment? {
+  if @entries.get(name) is some(:released(rest)) and rest.last_owner == owner {
+    rest.until
+  } else {
+    none
+  }
+}
+
+// How many rests an owner has, including those that have ended.
+pub spec fn Registry.rest_count(self, owner: Str) -> Int {
+  if @released_by.get(owner) is some(released) { released.size } else { 0 }
+}
+
 // The moment beyond which no lookup can extend a name's rest.
 pub spec fn Registry.latest_end(self, name: Name) -> Moment? {
   match @entries.get(name) {
@@ -1093,5 +1346,21 @@ spec fn redirected(entry: Entry?, owner: Str, from: Name, to: Name) -> Entry? {
     Entry.released(Rest { ..rest, successor: to })
   } else {
     entry
+  }
+}
+
+spec fn with_owner(entry: Entry?, owner: Str) -> Entry? {
+  match entry {
+    some(:held(hold)) => {
+      interrupted: Rest? = if hold.interrupted is some(rest) {
+        Rest { ..rest, last_owner: owner }
+      } else {
+        none
+      }
+
+      Entry.held(Hold { ..hold, owner, interrupted })
+    }
+    some(:released(rest)) => Entry.released(Rest { ..rest, last_owner: owner })
+    some(:retired(_)) | none => entry
   }
 }
