@@ -1,11 +1,12 @@
 // Rules about several calls, each stated as a harm that never happens. Users can't import this.
-import ./cooling { Name, Policy, Registry, is_untouched }
+import ./cooling { Name, Policy, Refusal, Registry, is_untouched }
 
 pub type Action =
   | take_name(Name)
   | release(Name)
   | rename(Name, Name)
   | close_account
+  | merge_into(Text)
   | look_up(Name)
   | sweep
 
@@ -24,8 +25,13 @@ fn another_acts(edit registry: Registry, owner: Str, name: Name, later: Moment, 
   claim is_no_worse(old registry, registry, owner, name, later)
 
   is_excepted = call.could_end_rest(name, later) and registry.holder(name) != owner
-  if call.caller != owner and not is_excepted { _ = make(edit registry, call) }
+  if not call.is_by(owner) and not is_excepted { _ = make(edit registry, call) }
 }
+
+// One person owns both accounts in a merge, so it's the act of either.
+fn Call.is_by(self, owner: Str) -> Bool { @caller == owner or @merges_into(owner) }
+
+fn Call.merges_into(self, owner: Str) -> Bool { @action is :merge_into(into) and into == owner }
 
 fn Call.could_end_rest(self, name: Name, later: Moment) -> Bool {
   @now > later and (@takes(name) or @action is :sweep)
@@ -47,6 +53,7 @@ inline fn make(edit registry: Registry, call: Call) -> Bool {
     :release(unwanted) => _ = registry.release(caller, unwanted, now) catch _ { return false }
     :rename(from, to) => _ = registry.rename(caller, from, to, now) catch _ { return false }
     :close_account => _ = registry.close_account(caller, now) catch _ { return false }
+    :merge_into(into) => registry.merge_account(caller, into, now) catch _ { return false }
     :look_up(sought) => _ = registry.look_up(sought, now)
     :sweep => _ = registry.sweep(now)
   }
@@ -154,7 +161,8 @@ fn act_while_held(edit registry: Registry, owner: Str, name: Name, call: Call) {
 
   claim is_untouched(old registry, registry, name) and registry.policy == (old registry).policy
 
-  if call.caller == owner and (call.gives_up(name) or call.action is :close_account) { return }
+  ends_hold = call.gives_up(name) or call.action is :close_account | :merge_into(_)
+  if call.caller == owner and ends_hold { return }
 
   _ = make(edit registry, call)
 }
@@ -296,8 +304,8 @@ pub fn release_then_reclaim(
 
 // While an old name rests, it forwards to whatever its owner has since renamed the new one to, if
 // they still hold that, and never to another name. That's so whatever anyone does at whatever
-// times, short of the owner taking the old name back. Returns the last name in that line of
-// renames.
+// times, short of the owner taking the old name back, or merging in an account that has it. Returns
+// the last name in that line of renames.
 pub fn rename_then_anyone_acts(
   edit registry: Registry,
   owner: Str,
@@ -326,17 +334,29 @@ pub fn rename_then_anyone_acts(
 
 // Makes a call, and returns the name that the owner has in place of `latest` after it.
 fn follow(edit registry: Registry, owner: Str, old_name: Name, latest: Name, call: Call) -> Name {
-  proved require was_left_for(registry, owner, old_name, latest)
-
-  claim was_left_for(registry, owner, old_name, result)
+  claim if was_left_for(old registry, owner, old_name, latest) {
+    was_left_for(registry, owner, old_name, result)
+  }
 
   if call.caller == owner and call.takes(old_name) { return latest }
+  brings_it_back = call.caller != owner and latest_owner(registry, old_name) == call.caller
+  if call.merges_into(owner) and brings_it_back { return latest }
 
   was_made = make(edit registry, call)
   if was_made and call.caller == owner and call.action is :rename(from, to) and from == latest {
     to
   } else {
     latest
+  }
+}
+
+// Returns who holds a name or has a rest of it, even one that has ended.
+fn latest_owner(registry: Registry, name: Name) -> Text? {
+  start_of_time = Moment.epoch() - 1us * (1 << 59)
+  match registry.status(name, start_of_time) {
+    :held(holding) => holding.owner
+    :resting(resting) => resting.last_owner
+    :retired(_) | :free => none
   }
 }
 
@@ -422,6 +442,104 @@ pub fn close_then_list(edit registry: Registry, owner: Str, now: Moment, time: M
 
   _ = registry.close_account(owner, now)
   registry.held_names(owner).is_empty() and registry.resting_names(owner, time).is_empty()
+}
+
+// Whatever a merge's date, and whether or not it's refused, no name comes free any sooner or later.
+// So a stranger's claim of any name, at any time, gets the answer that it would have had.
+pub fn merge_then_stranger_asks(
+  edit registry: Registry,
+  duplicate: Str,
+  into: Str,
+  now: Moment,
+  stranger: Str,
+  name: Name,
+  time: Moment,
+) -> Refusal? {
+  require stranger != duplicate and stranger != into
+
+  claim result == (old registry).claim_refusal(stranger, name, time)
+  claim registry.free_at(name, time) == (old registry).free_at(name, time)
+  claim registry.latest_end(name) == (old registry).latest_end(name)
+
+  registry.merge_account(duplicate, into, now) catch _ {}
+  registry.claim_refusal(stranger, name, time)
+}
+
+// After a merge, the owner holds each name that either account held, and can reclaim each that
+// either could have. That's so whatever other people then do, even with the duplicate's id.
+pub fn merge_then_others_act(
+  edit registry: Registry,
+  duplicate: Str,
+  into: Str,
+  name: Name,
+  now: Moment,
+  later: Moment,
+  calls: [Call],
+) {
+  require now <= later
+
+  claim if succeeds and (old registry).is_held_by_either(duplicate, into, name) {
+    registry.holder(name) == into
+  }
+
+  claim if succeeds
+      and (old registry).status(name, later) is :resting(was)
+      and (was.last_owner == duplicate or was.last_owner == into) {
+    registry.is_resting_for(into, name, later)
+      and registry.is_resting_for(into, name, was.until - 1us)
+  }
+
+  registry.merge_account(duplicate, into, now)
+  others_act(edit registry, into, name, later, calls)
+}
+
+// A name that's given up after a merge rests for just as long as it would have without one.
+pub fn merge_then_give_up(
+  edit registry: Registry,
+  duplicate: Str,
+  into: Str,
+  merged_at: Moment,
+  name: Name,
+  successor: Name?,
+  now: Moment,
+) -> Moment {
+  claim if succeeds { result == (old registry).due_end(name, now) }
+  claim if fails :too_early_until(_) { (old registry).is_too_early(name, now) }
+
+  registry.merge_account(duplicate, into, merged_at)
+  give_up(edit registry, into, name, successor, now)
+}
+
+// An old name of either account follows the merged account's renames, from the name that it led to,
+// just as if that account had left it. Returns the last name in that line of renames.
+pub fn merge_then_anyone_acts(
+  edit registry: Registry,
+  duplicate: Str,
+  into: Str,
+  old_name: Name,
+  target: Name,
+  now: Moment,
+  calls: [Call],
+) -> Name {
+  spec led_there = (old registry).leads_to(duplicate, old_name, target, now)
+    or (old registry).leads_to(into, old_name, target, now)
+
+  claim every time: Moment {
+    if succeeds and led_there and registry.is_resting_for(into, old_name, time) {
+      is_held = registry.holder(result) == into
+      registry.forwards_to(old_name, time) == if is_held { result } else { none }
+    }
+  }
+
+  registry.merge_account(duplicate, into, now)
+  var latest = copy target
+  for call in calls {
+    invariant if led_there { was_left_for(registry, into, old_name, latest) }
+
+    latest = follow(edit registry, into, old_name, latest, call)
+  }
+
+  latest
 }
 
 pub proof fn a_retired_name_never_forwards(registry: Registry, name: Name, now: Moment) {

@@ -14,7 +14,14 @@ fn with_oak_held() -> Registry {
 }
 
 fn bob_meddles() -> List<Call> {
-  actions: List<Action> = [:take_name(oak), :release(oak), :look_up(oak), :close_account, :sweep]
+  actions: List<Action> = [
+    :take_name(oak),
+    :release(oak),
+    :look_up(oak),
+    :merge_into("di"),
+    :close_account,
+    :sweep,
+  ]
   actions.map(action => Call { caller: "bob", action, now: on(101) })
 }
 
@@ -90,4 +97,35 @@ test "a closed id has nothing" {
   var registry = with_oak_held()
   _ = registry.rename("ann", oak, elm, on(100))
   expect close_then_list(edit registry, "ann", on(101), on(101))
+}
+
+test "a stranger waits no less for a merge, even one that's dated too late" {
+  var registry = with_oak_held()
+  _ = registry.release("ann", oak, on(100))
+  now = each(on(101), on(1000))
+  expect merge_then_stranger_asks(edit registry, "ann", "cy", now, "bob", oak, on(101))
+    == :resting_until(on(117))
+  expect registry.resting_names("cy", on(101)) == [oak]
+}
+
+test "merged names are kept from everyone else" {
+  var registry = with_oak_held()
+  _ = registry.rename("ann", oak, elm, on(100))
+  calls = bob_meddles() + [Call { caller: "ann", action: :take_name(oak), now: on(102) }]
+  merge_then_others_act(edit registry, "ann", "cy", each(oak, elm), on(100), on(116), calls)
+  expect registry.holder(elm) == "cy" and registry.resting_names("cy", on(116)) == [oak]
+}
+
+test "a merged name earns the same rest" {
+  var registry = with_oak_held()
+  to = each(none, some(elm))
+  expect merge_then_give_up(edit registry, "ann", "cy", on(50), oak, to, on(100)) == on(117)
+}
+
+test "an old name follows the merged account" {
+  var registry = with_oak_held()
+  _ = registry.rename("ann", oak, elm, on(100))
+  calls = bob_meddles() + [Call { caller: "cy", action: :rename(elm, ash), now: on(102) }]
+  expect merge_then_anyone_acts(edit registry, "ann", "cy", oak, elm, on(100), calls) == ash
+  expect registry.forwards_to(oak, on(102)) == ash
 }
