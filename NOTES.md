@@ -33,7 +33,7 @@
 - Times needn't arrive in order, and the registry keeps no clock, so one wrong time doesn't affect later calls about other owners' names, except as the rule on dates that are too late says.
 - If a release or a rename is dated before the name's claim, that hold counts as no time, and the rest runs from the claim.
 - A release or a rename is too early, and is refused, if the rest that it's due would end more than the longest rest after its date. Exactly the longest rest is allowed. The refusal gives the first date that isn't too early, at which the call may still be refused for another reason.
-- No call is exempt from the rule on early dates. A release that's dated far in the future can't be undone, and an account that holds a name with such a date can't be closed until that date is near.
+- No call that gives up a name is exempt from the rule on early dates. A release that's dated far in the future can't be undone, and an account that holds a name with such a date can't be closed until that date is near.
 - A closing is refused as too early if a release of any name that the owner holds would be, with the first date that isn't too early for any of them. Their resting names never make it too early.
 - A closing is the owner's own act, and is final. It retires each name that they hold until the end of the rest that a release would be due, and each of their rests with the end that it has.
 - A closing retires even a rest that's over by its date, though it doesn't return that name. So one that's dated too late cuts no rest short, but the names that were held stay retired until after that date.

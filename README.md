@@ -36,6 +36,7 @@ An owner is any text that doesn't change, such as an account's id, and may hold 
 | `release(owner, name, now)` | Starts a name's rest, and returns when that's due to end. |
 | `rename(owner, from, to, now)` | Does both or neither, and has `from` forward to `to` while it rests. |
 | `close_account(owner, now)` | Retires all of an owner's names, and returns when each is due to come free (see Closing an account). |
+| `merge_account(duplicate, into, now)` | Moves all of one owner's names to another (see Merging two accounts). |
 | `look_up(name, now)` | Returns a name's status, and may extend its rest. Call it for real traffic. |
 | `status(name, now)` | Returns `:free`, `:held`, `:resting` or `:retired`. Neither this nor the queries below extend a rest. |
 | `holder(name)` | Says who holds a name. |
@@ -46,11 +47,11 @@ An owner is any text that doesn't change, such as an account's id, and may hold 
 | `claim_refusal(owner, name, now)` | Says why a claim would be refused, without making it. |
 | `sweep(now)` | Forgets the rests that have ended, so that their memory can be reused. Names come free without it. |
 
-The first four can fail with a `Refusal`, which is `:taken`, `:already_yours`, `:not_yours`, `:resting_until(time)`, `:too_early_until(time)` (see Wrong dates) or, at the cap, `:no_room_until(time)`.
+The first five can fail with a `Refusal`, which is `:taken`, `:already_yours`, `:not_yours`, `:resting_until(time)`, `:too_early_until(time)` (see Wrong dates) or, at the cap, `:no_room_until(time)`.
 
 A registry is a plain value. Save it with `bytes.encode(registry)`, and read it with `bytes.try_decode<Registry>(saved)`. What earlier versions saved still opens, but they can't read a registry that has a retired name. If your program ran `stet accept` with a version that had no `held_names`, `stet check` stops until you confirm that `Registry` is now read as `Saved`. The bytes are the same, so run `stet accept` with each `:same` and `=` that its errors suggest, all in one command, and never with `:lost`.
 
-Most calls take constant time. `rename`, `resting_names` and a `release` at the cap visit the owner's rests, `held_names` visits the names that they hold, `close_account` visits both, and `sweep` visits every name. An owner's rests include those that have ended and haven't been swept, up to `max_resting` in all, so sweep regularly if that's in the thousands. With a million names, a claim, a rename, a lookup or the closing of a one-name account took about a microsecond or less, and closing an account of 500,000 names took about a quarter of a second (test/scale.stet).
+Most calls take constant time. `rename`, `resting_names` and a `release` at the cap visit the owner's rests, `held_names` visits the names that they hold, `close_account` visits both, and `sweep` visits every name. `merge_account` visits the duplicate's names, and sorts the two accounts' rests. An owner's rests include those that have ended and haven't been swept, up to `max_resting` in all, so sweep regularly if that's in the thousands. With a million names, a claim, a rename, a lookup, or closing or merging a one-name account took about a microsecond or less. Closing or merging an account of 500,000 names took about a quarter of a second, and merging two with 250,000 rests each took about a third (test/scale.stet).
 
 ## Closing an account
 `close_account` gives up all of an owner's names at once, whatever the cap.
@@ -78,17 +79,52 @@ That prints `dr_ann is retired until` and a time 18 days away. It leaves out "an
 - Lookups extend it like any rest. The longest rest counts from the closing if it was held, and from its own release if it was resting.
 - The id is then like one that was never seen, and bytes that you save afterward don't have it as an owner. They do have the retired names until a sweep, so that doesn't erase an id that's also a name.
 
+## Merging two accounts
+`merge_account` moves all of a duplicate account's names to another account, which needn't have any yet. **Check first that one person owns both,** since the registry takes your word for it.
+
+```stet
+import names/cooling { Name, Registry }
+
+fn main() {
+  var usernames = Registry.new()
+  now = Clock.now()
+  usernames.claim("user-1", Name.typed("ann"), now)
+  usernames.claim("user-2", Name.typed("annie"), now)
+  _ = usernames.rename("user-2", Name.typed("annie"), Name.typed("dr_ann"), now)
+
+  usernames.merge_account("user-2", "user-1", now + 1h) catch refusal {
+    Console.print("not merged: {refusal}")
+    return
+  }
+
+  for name in usernames.held_names("user-1") { Console.print("user-1 holds {name}") }
+  if usernames.forwards_to(Name.typed("annie"), now + 1h) is some(name) {
+    Console.print("annie forwards to {name}")
+  }
+}
+```
+That prints that user-1 holds ann and dr_ann, and then `annie forwards to dr_ann`.
+
+- No name is given up or starts a rest, so a merge is never too early. A held name keeps the date that it's been held since, and is due the same rest.
+- A resting name now rests for the other account, which may reclaim it. It keeps its end, its time held and the limit on how far lookups can extend it. A rest that's over stays over.
+- An old name of either account forwards whenever the merged account holds the name that it led to, and follows later renames.
+- The duplicate's id is then like one that was never seen, and bytes that you save afterward don't have it as an owner.
+- Merging an account into itself, or one that has nothing, changes nothing.
+
+**The cap still applies.** If more names are resting for the two accounts than `max_resting`, the merge is refused whole with `:no_room_until(time)`, where `time` is when enough of those rests are due to have ended. The owner can wait, or make room at once by reclaiming some of those names.
+
 ## Wrong dates
 A registry has no clock, so take the times that you give it from your own, and never from a client.
 
 A release or a rename is refused with `:too_early_until(time)` if the rest that the name is due would end more than the longest rest after the call's date. That only happens when the call is dated before the name's claim, or before an earlier release of it. With the default policy, a name that's claimed on day 1000 is due a rest until day 1007, so it can't be given up before day 827. Wait for that time, or mend your clock, but don't pass it as the date: it may be in the future.
 
-A closing is refused whole if it's too early for any name that the owner holds, and `time` is then the first date that isn't too early for any of them. No call is exempt from this rule.
+A closing is refused whole if it's too early for any name that the owner holds, and `time` is then the first date that isn't too early for any of them. No call that gives up a name is exempt from this rule.
 
 - An owner whose claim is dated far in the future keeps the name until that date is near. So does one who reclaims a name whose release was dated far in the future. Until then, their account can't be closed.
 - An early date that this rule doesn't catch still starts a rest early, so the name may be free at once. If Ann claims a name on day 0, and her release on day 1000 is dated day 10, its rest ends on day 18.
 - A claim, a release, a rename or a sweep that's dated too late can end a rest early.
 - A closing that's dated too late cuts no rest short, but the names that were held stay retired until after that date, and that can't be undone.
+- A merge that's dated too late frees no name early either. But if the two accounts' rests don't all fit under the cap, it retires the first that were due to end, where the right date might have been refused. Those names keep their ends, but can't be reclaimed and don't forward.
 
 ## Policy
 Pass one when you make the registry, as in `Registry.new(Policy { max_resting: 2 })`. It's saved with the registry, and can't be changed later.
@@ -108,15 +144,16 @@ So a name that was held for 100 days rests for 17, or for 24 if it's looked up 1
 These hold for every policy, and for times in any order. The claims are on each call in cooling.stet, and those about several calls are in proved.stet.
 
 - **Owners.** A claim succeeds exactly when the name is free or resting for that owner. A name has one owner at most, since the registry has one entry for it.
-- **Other people.** Nothing that they do takes a name that you hold, whatever times they pass. Nor does it shorten your name's rest or change where it forwards, so you can reclaim it at any time in the shortest rest. The exception is a sweep, or a call that takes that very name, with a time from the future.
+- **Other people.** Nothing that they do takes a name that you hold, whatever times they pass. Nor does it shorten your name's rest or change where it forwards, so you can reclaim it at any time in the shortest rest. The exception is a sweep, or a call that takes that very name, with a time from the future. A merge of your account, or into it, counts as your own call.
 - **A rest's length.** A name that was free rests for exactly what your hold earned under the policy, and a longer hold never earns less. The rest runs from the release, or from the claim if that has the later date. A reclaimed name adds up your holds, and its rest ends no earlier than the one that you interrupted. No rest ends later than the longest rest after its release's date.
 - **Changing hands.** Whatever the date on the call, a name that you release or rename starts a rest that keeps strangers from claiming it until the shortest rest has passed since you took it and since you left it, and until the end of any rest that you reclaimed it from. The calls that can then end a rest early are under Other people and Other names.
 - **Dates that are too early.** Your release or rename of a name that you hold is refused as too early exactly when its rest would end more than the longest rest after the call's date. That never happens if no call that took or gave up the name had a later date, so it never does when dates are in order.
 - **Listing.** An owner's lists have exactly the names that they hold, or that are resting for them, each once.
 - **Closing.** A closing is refused exactly when it's too early for a name that you hold, which it never is when dates are in order. Otherwise it retires each name that you hold until the end that a release would be due, and each of your rests until the end that it had. It returns just those that aren't free by its date, with their ends. You then hold nothing, the registry no longer has your id as an owner, and nobody else's names have changed.
-- **Retired names.** Only a closing retires a name. It then has no holder, never forwards and is in nobody's list. Nobody gets it before its end, not even the closed id, with the same exception as under Other people. Lookups can't keep it beyond the longest rest after the closing, or after its release if it was resting.
+- **Merging.** A merge is refused exactly when two different accounts have more names resting between them than the cap. Otherwise each name of either is now the merged account's, with the same dates, time held and rest due, and the registry no longer has the duplicate's id as an owner. The exception is rests that are over by its date and don't fit under the cap, of which it retires as few as it can, the first to end first. An old name of either account forwards exactly when the merged account holds the name that it led to, and follows its later renames. Whatever the date, no name comes free sooner or later, a stranger's claim of any name gets the same answer, and nobody else's names change. Merging an account into itself, or an id that the registry doesn't have, changes nothing.
+- **Retired names.** Only a closing retires a name, or a merge as above. It then has no holder, never forwards and is in nobody's list. Nobody gets it before its end, not even the closed id, with the same exception as under Other people. Lookups can't keep it beyond the longest rest after the closing, or after its release if it was resting.
 - **Lookups.** A lookup extends a rest as the policy says, and changes nothing else. However many there are, the name is free after the longest rest.
-- **Forwarding.** After a rename, the old name forwards to the new one, and follows it through your later renames. It forwards nowhere while you don't hold that name, and resumes when you get it back. No other call moves it, not even one of yours, short of taking the old name back or closing your account. A name only ever forwards to one that its last owner holds, so forwarding can't loop.
+- **Forwarding.** After a rename, the old name forwards to the new one, and follows it through your later renames. It forwards nowhere while you don't hold that name, and resumes when you get it back. No other call moves it, not even one of yours, short of taking the old name back, closing your account or a merge. Merging another account into yours only moves it if that account has since taken the old name, or by bringing you the name that it led to. A name only ever forwards to one that its last owner holds, so forwarding can't loop.
 - **The cap.** No owner has more resting names than the cap. A release or a rename with no other fault is refused for want of room exactly when it would exceed that.
 - **Other names.** Apart from that forwarding, a claim, a release or a rename leaves the names that it wasn't given alone, with one exception. To make room under the cap, a release or a rename may forget one of the caller's own rests, which has ended by that call's time. If that time is too late, the name comes free early (see NOTES.md).
 - **Refusals.** A refused call changes nothing, and gives the refusal that fits. The time in one is exactly when the name comes free, the owner has room or the date is no longer too early, if nothing else happens.
@@ -126,6 +163,6 @@ These hold for every policy, and for times in any order. The claims are on each 
 The proofs stop at the times and the owners that you pass, which they take as true. They're written in terms of `status`, so read that function as part of them.
 
 ## What's only tested or checked
-- **Tested:** how typed names are compared, the count that `sweep` returns, that a release or a rename forgets a rest only when it has to, the text of a refusal, and the policy's defaults. So is saving: that a registry reads back the same, that bytes from earlier versions still do, that the bytes don't contain a closed id, and that bytes which break the cap or the longest rest are refused.
-- **Tested against a model** that replays a log (tests/model.tests): what the calls return, and every name's status and owner's lists after each one. Its histories have generated policies, closings, times that go back or are far off, and restarts from saved bytes.
+- **Tested:** how typed names are compared, the count that `sweep` returns, that a release or a rename forgets a rest only when it has to, the text of a refusal, and the policy's defaults. So is saving: that a registry reads back the same, that bytes from earlier versions still do, that the bytes don't contain a closed or merged id, and that bytes which break the cap or the longest rest are refused.
+- **Tested against a model** that replays a log (tests/model.tests): what the calls return, and every name's status and owner's lists after each one. Its histories have generated policies, closings, merges, times that go back or are far off, and restarts from saved bytes.
 - **Checked at run time:** a Policy is checked when it's made, and an invalid one panics. Saved bytes are checked as they're read, against the cap, the longest rest, the list of each owner's rests and the owner of a rest that was reclaimed. That isn't a checksum, so damage that leaves a valid registry isn't noticed.

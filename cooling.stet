@@ -19,7 +19,8 @@ pub data Holding { owner: Text, since: Moment }
 // A name is free from the moment `until`.
 pub data Resting { last_owner: Text, until: Moment, forwards_to: Name? = none }
 
-// A name whose owner has closed their account rests for nobody. It's free from the moment `until`.
+// A name rests for nobody if its owner has closed their account, or a merge that was dated after
+// its end had no room for it. It's free from the moment `until`.
 pub data Retired { until: Moment }
 
 pub type Status = free | held(Holding) | resting(Resting) | retired(Retired)
