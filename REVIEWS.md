@@ -6,7 +6,7 @@
 ### What was tried
 All of it ran from a separate program that added the package, as a user would.
 - 10,000 random histories (1.2 million calls) against a new model in Python, comparing every answer, status and list. They had three owners, merges, closings, sweeps, restarts, caps from 1 to the largest Int, wrong dates and both ends of time. A history stopped at a tie over which ended rest to drop, since either is allowed.
-- 3,000 registries saved by each of five earlier versions. All opened with the same statuses, and saved to the same bytes. A caller that had run `stet accept` upgraded as README.md says, and read its old file.
+- 3,000 registries saved by each of five earlier versions. All opened with the same statuses, and saved to the same bytes. A caller that had run `stet accept` before there was a `held_names` upgraded as README.md says, and read its old file. That took two tries, since the first `stet accept` is refused and suggests two more `:same` words than `stet check` did.
 - Every truncation and one-byte change of a small saved registry. No truncation opened, and nothing panicked.
 - A million one-name merges, two accounts with 500,000 tied rests each, an account that had shrunk from a million names, and test/scale.stet. Times grew about in line with size, except in 6 below.
 - README.md's three examples, `Name.typed` on every character and on 800,000 accents, empty and NUL names and ids, a 20 MB name, and an endless longest rest.
