@@ -109,7 +109,7 @@ That prints that user-1 holds ann and dr_ann, and then `annie forwards to dr_ann
 - A resting name now rests for the other account, which may reclaim it. It keeps its end, its time held and the limit on how far lookups can extend it. A rest that's over stays over.
 - An old name of either account forwards whenever the merged account holds the name that it led to, and follows later renames.
 - The duplicate's id is then like one that was never seen, and bytes that you save afterward don't have it as an owner.
-- Merging an account into itself, or one that has nothing, changes nothing.
+- Nothing changes if the duplicate has nothing, or if the two ids are the same.
 
 **The cap still applies.** If more names are resting for the two accounts than `max_resting`, the merge is refused whole with `:no_room_until(time)`, where `time` is when enough of those rests are due to have ended. The owner can wait, or make room at once by reclaiming some of those names.
 
@@ -141,26 +141,31 @@ Pass one when you make the registry, as in `Registry.new(Policy { max_resting: 2
 So a name that was held for 100 days rests for 17, or for 24 if it's looked up 10 days into its rest. The shortest rest has to be positive, the three rests have to be in order, the quiet period can't be negative, and the cap has to be at least 1.
 
 ## What's proved
-These hold for every policy, and for times in any order. The claims are on each call in cooling.stet, and those about several calls are in proved.stet.
+These hold for every policy, and for times in any order. The claims are on each call in cooling.stet, and those about several calls are in proved.stet. They're written in terms of `status` and the definitions at the end of cooling.stet, so read those as part of them.
 
+**The proofs take the owners and dates that you pass as true.** A release that's dated too early starts its rest too early (see Wrong dates). A call that's dated after a rest's end treats that rest as over, even if the date is wrong. With such a date, these calls can end a rest for good, so they're exceptions to the rules below:
+- A sweep forgets it, and anyone who claims that name, or renames to it, gets the name.
+- Its owner's release or rename may forget it, to make room under the cap. After a merge, that can be a rest from either account.
+- Its owner's merge may retire it, to make room under the cap. The name keeps its end, but can't be reclaimed and doesn't forward.
+
+The rules are:
 - **Owners.** A claim succeeds exactly when the name is free or resting for that owner. A name has one owner at most, since the registry has one entry for it.
-- **Other people.** Nothing that they do takes a name that you hold, whatever times they pass. Nor does it shorten your name's rest or change where it forwards, so you can reclaim it at any time in the shortest rest. The exception is a sweep, or a call that takes that very name, with a time from the future. A merge of your account, or into it, counts as your own call.
-- **A rest's length.** A name that was free rests for exactly what your hold earned under the policy, and a longer hold never earns less. The rest runs from the release, or from the claim if that has the later date. A reclaimed name adds up your holds, and its rest ends no earlier than the one that you interrupted. No rest ends later than the longest rest after its release's date.
-- **Changing hands.** Whatever the date on the call, a name that you release or rename starts a rest that keeps strangers from claiming it until the shortest rest has passed since you took it and since you left it, and until the end of any rest that you reclaimed it from. The calls that can then end a rest early are under Other people and Other names.
-- **Dates that are too early.** Your release or rename of a name that you hold is refused as too early exactly when its rest would end more than the longest rest after the call's date. That never happens if no call that took or gave up the name had a later date, so it never does when dates are in order.
+- **Other people.** Nothing that they do takes a name that you hold, even with a wrong date. Nor does it shorten your name's rest or change where it forwards, so you can reclaim it at any time in the shortest rest. A merge of your account, or into it, counts as your own call.
+- **A rest's length.** A name that was free when you took it rests for exactly what your hold earned under the policy, and a longer hold never earns less. The rest runs from the release, or from the claim if that has the later date. A reclaimed name adds up your holds, and its rest ends no earlier than the one that you interrupted. No rest ends later than the longest rest after its release's date.
+- **Changing hands.** When you release or rename a name, strangers can't claim it until the shortest rest after that call's date, or after your claim's date if that's later. If you had reclaimed it, they also wait for the end of the rest that you interrupted.
+- **Dates that are too early.** Your release or rename of a name that you hold is refused as too early exactly when its rest would end more than the longest rest after the call's date. That never happens when the calls that took and gave up the name have their dates in order.
 - **Listing.** An owner's lists have exactly the names that they hold, or that are resting for them, each once.
-- **Closing.** A closing is refused exactly when it's too early for a name that you hold, which it never is when dates are in order. Otherwise it retires each name that you hold until the end that a release would be due, and each of your rests until the end that it had. It returns just those that aren't free by its date, with their ends. You then hold nothing, the registry no longer has your id as an owner, and nobody else's names have changed.
-- **Merging.** A merge is refused exactly when two different accounts have more names resting between them than the cap. Otherwise each name of either is now the merged account's, with the same dates, time held and rest due, and the registry no longer has the duplicate's id as an owner. The exception is rests that are over by its date and don't fit under the cap, of which it retires as few as it can, the first to end first. An old name of either account forwards exactly when the merged account holds the name that it led to, and follows its later renames. Whatever the date, no name comes free sooner or later, a stranger's claim of any name gets the same answer, and nobody else's names change. Merging an account into itself, or an id that the registry doesn't have, changes nothing.
-- **Retired names.** Only a closing retires a name, or a merge as above. It then has no holder, never forwards and is in nobody's list. Nobody gets it before its end, not even the closed id, with the same exception as under Other people. Lookups can't keep it beyond the longest rest after the closing, or after its release if it was resting.
-- **Lookups.** A lookup extends a rest as the policy says, and changes nothing else. However many there are, the name is free after the longest rest.
-- **Forwarding.** After a rename, the old name forwards to the new one, and follows it through your later renames. It forwards nowhere while you don't hold that name, and resumes when you get it back. No other call moves it, not even one of yours, short of taking the old name back, closing your account or a merge. Merging another account into yours only moves it if that account has since taken the old name, or by bringing you the name that it led to. A name only ever forwards to one that its last owner holds, so forwarding can't loop.
+- **Closing.** A closing is refused exactly when it's too early for a name that you hold, which it never is when dates are in order. Otherwise it retires each name that you hold for the rest that a release would be due, and each of your resting names until the end that it had. It returns just those that aren't free by its date, with their ends. You then hold nothing, the registry no longer has your id as an owner, and nobody else's names have changed.
+- **Merging.** A merge is refused exactly when two different accounts have more names resting between them than the cap. Otherwise the merged account gets every name that either holds or has resting, with the same dates, time held and rest due. The registry no longer has the duplicate's id as an owner. If the duplicate is the same account, or an id that the registry doesn't have, nothing changes.
+- **Merging and other people.** Whatever its date, the merge itself makes no name come free sooner or later, changes no answer to a stranger's claim, and changes nobody else's names.
+- **Retired names.** Only a closing or a merge retires a name. A merge retires only rests that are over by its date, as few as the cap allows, and the earliest first. A retired name has no holder, never forwards and is in nobody's list. Nobody gets it before its end, not even the closed id.
+- **Lookups.** A lookup extends a rest as the policy says, and changes nothing else. However many there are, the name is free once the longest rest has passed since its release, or since the closing if it was held until then.
+- **Forwarding.** While your old name rests for you, it forwards to the name that you renamed it to, and follows your later renames of that one. It forwards nowhere while you don't hold that name, and resumes when you get it back. No other call moves it. After a merge, the same goes for the old names of both accounts, and the names that the merged account holds. A name only ever forwards to one that's held, and by the same owner, so forwarding can't loop.
 - **The cap.** No owner has more resting names than the cap. A release or a rename with no other fault is refused for want of room exactly when it would exceed that.
-- **Other names.** Apart from that forwarding, a claim, a release or a rename leaves the names that it wasn't given alone, with one exception. To make room under the cap, a release or a rename may forget one of the caller's own rests, which has ended by that call's time. If that time is too late, the name comes free early (see NOTES.md).
+- **Other names.** A claim, a release or a rename leaves the names that it wasn't given alone, apart from that forwarding, and from forgetting one of the caller's ended rests to make room.
 - **Refusals.** A refused call changes nothing, and gives the refusal that fits. The time in one is exactly when the name comes free, the owner has room or the date is no longer too early, if nothing else happens.
 - A sweep forgets just the rests that have ended by its time, and changes no name's status from then on.
 - No call changes a registry's policy, and none panics.
-
-The proofs stop at the times and the owners that you pass, which they take as true. They're written in terms of `status`, so read that function as part of them.
 
 ## What's only tested or checked
 - **Tested:** how typed names are compared, the count that `sweep` returns, that a release or a rename forgets a rest only when it has to, the text of a refusal, and the policy's defaults. So is saving: that a registry reads back the same, that bytes from earlier versions still do, that the bytes don't contain a closed or merged id, and that bytes which break the cap or the longest rest are refused.
