@@ -22,3 +22,27 @@ README.md or NOTES.md allows each of these, but each could hurt a user. Dates ar
 6. **With a very large cap, one owner's renames take quadratic time.** With a cap of a million, an owner who renames 10,000 different names once each takes 0.9 s, 20,000 take 4 s, and 40,000 take 20 s. A sweep doesn't help while those names rest. Merging 20,000 accounts with one rest each into one account takes 11 s.
 7. **An old name can forward nowhere although the merged account's renames lead on from it.** "ann-2" claims "oak" on day 0, and on day 500 renames it to "elm" and releases "elm". "ann" claims "elm" on day 510, and renames it to "fir" on day 515. After a merge on day 520, "elm" forwards to "fir", but "oak" forwards nowhere.
 8. **Damaged bytes often open.** About a quarter of the one-byte changes to a 148-byte registry opened without complaint. Callers need a checksum of their own.
+
+## 2027-01-09, at a991a95 (a second look at the same code)
+**No bug found.**
+
+### What was tried
+These are things that the review above didn't try. All of them ran from separate programs that added the package.
+- 20,000 random histories with their dates in order, each compared with a variation of itself, so that no model could share a mistake with the code. Adding sweeps and restarts changed no answer, and nor did making each call twice in a row. The direction and order of merges made no difference to the merged account. Merging and then closing matched closing both, and two accounts that kept to their own names and then merged matched one account that had them all along.
+- The saved bytes after each of 120,000 merges and closings in those histories. None had the old id.
+- A server that keeps a registry in Stet's store. Each of 100 races between 16 claims had one winner, opposite merges racing with a rename lost no name, and every owner's list was the same after a kill and a restart.
+- Native, JavaScript and Wasm builds, on 240,000 calls with microsecond dates, extreme policies, and times around 2^53 and at both ends. Their answers and saved bytes were identical.
+- `Name.typed` on 1.1 million sequences of letters, accents, Hangul and spaces. It always agreed with Python's case folding and normalization.
+- Names and ids that are shaped to collide in a weak hash, saving and reading one owner's million rests, and ten years of 1,000 accounts a day that rename, merge and close. Nothing was unduly slow, and with weekly sweeps the saved bytes stayed near 2 MB.
+- Changing a registry's policy, its entries or a Name from outside, including through `stand_in`, which the compiler refuses. `stet publish` and a caller's `stet prove deps` both pass.
+
+### For the owner to decide
+These carry on from the list above. None breaks a rule in README.md or NOTES.md.
+
+9. **In Stet's store, each change saves the whole registry.** With a `Registry` as a field of a server's state, one claim took 18 ms with 10,000 names. With 100,000 it took 230 ms and wrote 4 MB, and a `look_up` of an unknown name took 50 to 170 ms. At about 210,000 names, a claim was refused for exceeding the request's CPU limit. README.md's microsecond is for a registry in memory, and it doesn't say how to keep a large one durable.
+10. **A merge into an id that's gone strands the names, with no warning.** "ann", "ann-2" and "ann-3" claim "elm", "oak" and "fir" on day 0. On day 10, "ann-2" is merged into "ann", and then "ann-3" into "ann-2". Both succeed, but "ann-2" now holds "fir". Ann's release of it gets `:not_yours`, and it's still held after she closes her account. A claim that arrives just after its account's closing is stranded in the same way. The caller has to remember which ids are gone.
+11. **A request that's delivered again can end a later hold.** Ann claims "oak" on day 0, releases it on day 100 and reclaims it on day 105. If the release then arrives again, still dated day 100, it succeeds, and the name is free on day 122. Likewise, a repeat of a closing dated day 100 retires a name that the id claimed on day 150. The caller has to drop repeats.
+12. **Traffic before a release earns no rest.** Ann claims "oak" on day 0, it's looked up on days 30, 60 and 90, and she releases it on day 100. Bob can claim it on day 117, and the next monthly message, on day 120, goes to him. SPEC.md asks for "longer rests for well-used names", but only counts time held and lookups during the rest.
+13. **A merge passes on a wrong date, and can stop the other account from closing.** "ann" claims "elm" on day 0, and "ann-2" claims "oak" with the date 1,000,000. They merge on day 10, and Ann's closing on day 100 is refused until day 999,827.
+14. **A rename that was undone stays in the saved bytes.** Ann renames "oak" to "realname" on day 10, and back on day 11. After a sweep on day 1000, "realname" is free, but the bytes still contain it beside her id. No query shows it, but it matters to a service that promises to erase old names.
+15. **A policy that's read from a setting can end the program.** `Policy { longest_rest: 24h * days }` panics if `days` is 60, since `longest_earned_rest` is still 90 days. Nor can a saved registry be given a better policy later.
