@@ -995,3 +995,23 @@ test "if there isn't, it retires the first rests to end, and frees none early" {
   expect registry.status(elm, on(4)) == retired_until(8)
   expect registry.claim("bob", ash, on(4)) fails :resting_until(on(7))
 }
+
+test "a release or a rename that's delivered again doesn't end a later hold" {
+  var registry = with_oak_resting()
+  registry.claim("ann", oak, on(105))
+  expect give_up(edit registry, oak, each(none, some(elm)), on(100)) fails :too_early_until(on(105))
+  expect registry.status(elm, on(100)) == :free
+  expect registry.claim("bob", oak, on(122)) fails :taken
+  expect registry.release("ann", oak, on(105)) == on(122)
+}
+
+test "a closing that's delivered again doesn't retire names that were claimed since" {
+  var registry = Registry.new()
+  registry.claim("ann", oak, on(0))
+  _ = registry.close_account("ann", on(100))
+  registry.claim("ann", elm, on(150))
+  registry.claim("ann", fir, on(160))
+  expect registry.close_account("ann", each(on(100), on(155))) fails :too_early_until(on(160))
+  expect Set.of(registry.held_names("ann")) == Set.of([elm, fir])
+  expect registry.close_account("ann", on(160)) == ends([(elm, 168), (fir, 167)])
+}
