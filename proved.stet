@@ -167,6 +167,46 @@ fn act_while_held(edit registry: Registry, owner: Str, name: Name, call: Call) {
   _ = make(edit registry, call)
 }
 
+// No call that's dated before an owner took a name makes them lose it, whoever makes it. Returns
+// their id, which only changes if they merge their account into another.
+pub fn claim_then_stale_calls(
+  edit registry: Registry,
+  owner: Str,
+  name: Name,
+  claimed_at: Moment,
+  calls: [Call],
+) -> Text {
+  require calls.all(call => call.now < claimed_at)
+
+  claim if succeeds { registry.is_held_since(result, name, claimed_at) }
+
+  registry.claim(owner, name, claimed_at)
+  var account: Text = owner
+  for call in calls {
+    invariant registry.is_held_since(account, name, claimed_at)
+
+    account = act_before_hold(edit registry, account, name, claimed_at, call)
+  }
+
+  account
+}
+
+// Makes a call, and returns the id that the owner has after it.
+fn act_before_hold(
+  edit registry: Registry,
+  owner: Str,
+  name: Name,
+  since: Moment,
+  call: Call,
+) -> Text {
+  proved require registry.is_held_since(owner, name, since) and call.now < since
+
+  claim registry.is_held_since(result, name, since)
+
+  was_made = make(edit registry, call)
+  if was_made and call.caller == owner and call.action is :merge_into(into) { into } else { owner }
+}
+
 // A release or a rename is never too early if no call that took or gave up the name had a later
 // date. So it isn't when dates are in order, and no lookup, sweep or call about another name can
 // make it so, whatever its date.

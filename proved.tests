@@ -37,6 +37,14 @@ test "a name changes hands after its rest" {
   expect registry.holder(oak) == "bob"
 }
 
+test "a name is kept through stale requests, and follows a merge" {
+  var registry = Registry.new()
+  actions: List<Action> = [:release(oak), :rename(oak, elm), :close_account, :merge_into("cy")]
+  calls = actions.map(action => Call { caller: "ann", action, now: on(100) })
+  expect claim_then_stale_calls(edit registry, "ann", oak, on(105), calls) == "cy"
+  expect registry.holder(oak) == "cy"
+}
+
 test "a name is given up in order, though other dates are wrong" {
   calls = [
     Call { caller: "ann", action: :take_name(oak), now: on(0) },
