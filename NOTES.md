@@ -2,6 +2,7 @@
 
 ## Open questions about the spec
 - Should a merge be able to leave an account over the cap? The ticket doesn't mention the cap, and two accounts can have more resting names between them than one may. For now the cap (rule 6) wins: that merge is refused whole with `:no_room_until`, and the first date at which their rests fit. Lookups can put that off for as long as the longest rest.
+- Should a merge be too early if it's dated before one of the duplicate's holds began? The ticket on stale requests names only releases, renames and closings, so for now it isn't. A repeated merge therefore moves any name that the duplicate's id has claimed since. That keeps rule 14 only so long as one person owns both ids.
 
 ## Rules that must always hold
 1. A name has at most one owner, and nobody but that owner can make them lose it.
@@ -17,6 +18,7 @@
 11. A retired name never forwards or shows who had it, and is free by the longest rest, however often it's looked up.
 12. A closing or a merge happens whole or not at all, and changes nobody else's names.
 13. After a merge I still hold every name that either account held, and no stranger gets a name of mine any sooner because of it.
+14. No request that's dated before I took a name makes me lose it.
 
 ## Other rules
 - The lengths of rests and the cap are in a Policy, whose defaults are in README.md.
@@ -31,9 +33,8 @@
 - Time held belongs to a name, so a rename doesn't carry it to the new one.
 - If you release the name that an old one forwards to, the old one keeps resting but forwards nowhere. It forwards again if you get that name back.
 - Times needn't arrive in order, and the registry keeps no clock, so one wrong time doesn't affect later calls about other owners' names, except as the rule on dates that are too late says.
-- If a release or a rename is dated before the name's claim, that hold counts as no time, and the rest runs from the claim.
-- A release or a rename is too early, and is refused, if the rest that it's due would end more than the longest rest after its date. Exactly the longest rest is allowed. The refusal gives the first date that isn't too early, at which the call may still be refused for another reason.
-- No call that gives up a name is exempt from the rule on early dates. A release that's dated far in the future can't be undone, and an account that holds a name with such a date can't be closed until that date is near.
+- A release or a rename is too early, and is refused, if it's dated before the hold began, or if the rest that it's due would end more than the longest rest after its date. The very moment of the claim is allowed, and so is exactly the longest rest. The refusal gives the first date that isn't too early for either reason, at which the call may still be refused for another reason.
+- No call that gives up a name is exempt from the rule on early dates. A release that's dated far in the future can't be undone, and an account can't be closed before the date of any claim that it still holds.
 - A closing is refused as too early if a release of any name that the owner holds would be, with the first date that isn't too early for any of them. Their resting names never make it too early.
 - A closing is the owner's own act, and is final. It retires each name that they hold until the end of the rest that a release would be due, and each of their rests with the end that it has.
 - A closing retires even a rest that's over by its date, though it doesn't return that name. So one that's dated too late cuts no rest short, but the names that were held stay retired until after that date.

@@ -116,15 +116,32 @@ That prints that user-1 holds ann and dr_ann, and then `annie forwards to dr_ann
 ## Wrong dates
 A registry has no clock, so take the times that you give it from your own, and never from a client.
 
-A release or a rename is refused with `:too_early_until(time)` if the rest that the name is due would end more than the longest rest after the call's date. That only happens when the call is dated before the name's claim, or before an earlier release of it. With the default policy, a name that's claimed on day 1000 is due a rest until day 1007, so it can't be given up before day 827. Wait for that time, or mend your clock, but don't pass it as the date: it may be in the future.
+A release or a rename is refused with `:too_early_until(time)` for either of two reasons, and `time` is the first date that isn't too early for either.
+- It's dated before the hold began. A name that's claimed or reclaimed on day 1000 can be given up from that very moment, and no sooner.
+- The rest that the name is due would end more than the longest rest after the call's date. That only happens when the call is dated before an earlier release of the name. With the default policy, one that was reclaimed from a rest until day 1090 can't be given up before day 910.
+
+If the request is an old one, drop it. Otherwise wait for that time, or mend your clock. Don't pass `time` as the date: it may be in the future, and it would let an old request through.
 
 A closing is refused whole if it's too early for any name that the owner holds, and `time` is then the first date that isn't too early for any of them. No call that gives up a name is exempt from this rule.
 
-- An owner whose claim is dated far in the future keeps the name until that date is near. So does one who reclaims a name whose release was dated far in the future. Until then, their account can't be closed.
+- An owner whose claim is dated far in the future keeps the name until that date. One who reclaims a name whose release was dated far in the future keeps it until that date is near. Until then, their account can't be closed.
 - An early date that this rule doesn't catch still starts a rest early, so the name may be free at once. If Ann claims a name on day 0, and her release on day 1000 is dated day 10, its rest ends on day 18.
 - A claim, a release, a rename or a sweep that's dated too late can end a rest early.
 - A closing that's dated too late cuts no rest short, but the names that were held stay retired until after that date, and that can't be undone.
 - A merge that's dated too late frees no name early either. But if the two accounts' rests don't all fit under the cap, it retires the first that were due to end, where the right date might have been refused. Those names keep their ends, but can't be reclaimed and don't forward.
+
+## Repeated requests
+Date a request once, when it's made, and keep that date if it's delivered again. These repeats are then refused as too early:
+- A release or a rename, if the owner has since taken the name again with a later date.
+- A closing, if the id holds any name that it took with a later date.
+
+**Dates can't reveal every repeat, so you have to drop the others,** such as by remembering the ids of the requests that you've carried out. Each of these goes through:
+- A release, a rename or a closing whose date is the very moment at which the name was taken again.
+- A claim of a name that has since been given up. It takes the name back with its old date, so a repeat of the release then goes through too. A rename can take back its new name in the same way, if the owner holds the old one with no later date.
+- A closing, if the names that the id has taken since are only resting. It retires them.
+- A merge. It moves any names that the duplicate's id has taken since.
+- A request that was refused the first time, if the reason has gone.
+- A request that gets a new date with each delivery.
 
 ## Policy
 Pass one when you make the registry, as in `Registry.new(Policy { max_resting: 2 })`. It's saved with the registry, and can't be changed later.
@@ -151,9 +168,10 @@ These hold for every policy, and for times in any order. The claims are on each 
 The rules are:
 - **Owners.** A claim succeeds exactly when the name is free or resting for that owner. A name has one owner at most, since the registry has one entry for it.
 - **Other people.** Nothing that they do takes a name that you hold, even with a wrong date. Nor does it shorten your name's rest or change where it forwards, so you can reclaim it at any time in the shortest rest. A merge of your account, or into it, counts as your own call.
-- **A rest's length.** A name that was free when you took it rests for exactly what your hold earned under the policy, and a longer hold never earns less. The rest runs from the release, or from the claim if that has the later date. A reclaimed name adds up your holds, and its rest ends no earlier than the one that you interrupted. No rest ends later than the longest rest after its release's date.
-- **Changing hands.** When you release or rename a name, strangers can't claim it until the shortest rest after that call's date, or after your claim's date if that's later. If you had reclaimed it, they also wait for the end of the rest that you interrupted.
-- **Dates that are too early.** Your release or rename of a name that you hold is refused as too early exactly when its rest would end more than the longest rest after the call's date. That never happens when the calls that took and gave up the name have their dates in order.
+- **A rest's length.** A name that was free when you took it rests for exactly what your hold earned under the policy, and a longer hold never earns less. The rest runs from the release. A reclaimed name adds up your holds, and its rest ends no earlier than the one that you interrupted. No rest ends later than the longest rest after its release's date.
+- **Changing hands.** When you release or rename a name, strangers can't claim it until the shortest rest after that call's date, which is never before your claim's. If you had reclaimed it, they also wait for the end of the rest that you interrupted.
+- **Dates that are too early.** Your release or rename of a name that you hold is refused as too early exactly when it's dated before your hold began, or the rest would end more than the longest rest after its date. That never happens when the calls that took and gave up the name have their dates in order.
+- **Stale requests.** No call that's dated before you took a name ends your hold, whoever makes it. A merge of your account moves the name to your other one, whatever its date.
 - **Listing.** An owner's lists have exactly the names that they hold, or that are resting for them, each once.
 - **Closing.** A closing is refused exactly when it's too early for a name that you hold, which it never is when dates are in order. Otherwise it retires each name that you hold for the rest that a release would be due, and each of your resting names until the end that it had. It returns just those that aren't free by its date, with their ends. You then hold nothing, the registry no longer has your id as an owner, and nobody else's names have changed.
 - **Merging.** A merge is refused exactly when two different accounts have more names resting between them than the cap. Otherwise the merged account gets every name that either holds or has resting, with the same dates, time held and rest due. The registry no longer has the duplicate's id as an owner. If the duplicate is the same account, or an id that the registry doesn't have, nothing changes.

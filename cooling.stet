@@ -31,7 +31,7 @@ pub type Refusal =
   | resting_until(Moment)    // The name is resting for someone else, or is retired.
   | not_yours                // The owner doesn't hold the name that they're giving up.
   | no_room_until(Moment)    // The owner would be over the cap, until enough of their rests end.
-  | too_early_until(Moment)  // The name is due a rest that can't end so long after this date.
+  | too_early_until(Moment)  // The date is before the hold began, or too long before its rest ends.
 
 pub Refusal is Shown {
   fn text(self) -> Text {
@@ -632,9 +632,7 @@ fn Registry.give_up_refusal(self, owner: Str, name: Name, now: Moment) -> Refusa
   some(:held(hold)) = @entries.get(name) else return :not_yours
   if hold.owner != owner { return :not_yours }
 
-  // A rest has to end within the longest rest of its date, and cutting it down to that could leave
-  // it over already. All the dates that are too early are due the same end.
-  earliest = hold.rest_end(@policy, now) - @policy.longest_rest
+  earliest = hold.earliest_end(@policy)
   if now < earliest { :too_early_until(earliest) } else { none }
 }
 
@@ -712,6 +710,8 @@ fn Registry.start_rest(edit self, name: Name, take successor: Name?, now: Moment
 
 // Returns what's left of an entry if its owner closes their account now.
 fn Entry.retirement(self, policy: Policy, now: Moment) -> Retirement {
+  proved require if self is :held(hold) { hold.since <= now }
+
   match self {
     :held(hold) => Retirement { since: now, until: hold.rest_end(policy, now) }
     :released(rest) => Retirement { since: rest.since, until: rest.until }
@@ -719,24 +719,34 @@ fn Entry.retirement(self, policy: Policy, now: Moment) -> Retirement {
   }
 }
 
+// Returns the first date on which a hold may end. A request from before it began can't be about it.
+fn Hold.earliest_end(self, policy: Policy) -> Moment {
+  earlier = @interrupted else return @since
+
+  // A rest has to end within the longest rest of its date, and cutting the interrupted one down to
+  // that could leave it over already.
+  max(@since, earlier.until - policy.longest_rest)
+}
+
 // Returns the rest that follows a hold which ends now.
 fn Hold.rest(self, policy: Policy, take successor: Name?, now: Moment) -> Rest {
+  proved require @since <= now
+
   until = @rest_end(policy, now)
   Rest { last_owner: @owner, since: now, until, held_for: @held_for(now), successor }
 }
 
 // Returns when the rest that's due to a hold would end, if the hold ended now.
 fn Hold.rest_end(self, policy: Policy, now: Moment) -> Moment {
-  earned_end = @left_at(now) + policy.earned_rest(@held_for(now))
+  proved require @since <= now
+
+  earned_end = now + policy.earned_rest(@held_for(now))
   if @interrupted is some(earlier) { max(earned_end, earlier.until) } else { earned_end }
 }
 
 fn Hold.held_for(self, now: Moment) -> Duration {
-  (@left_at(now) - @since) + (@interrupted?.held_for else 0s)
+  (now - @since) + (@interrupted?.held_for else 0s)
 }
-
-// A call can be dated before one that it follows, but a hold can't end before it began.
-fn Hold.left_at(self, now: Moment) -> Moment { max(now, @since) }
 
 // Points an owner's rests that led to `from` at `to`.
 fn Registry.redirect(edit self, owner: Str, from: Name, to: Name) {
@@ -1149,10 +1159,11 @@ pub spec fn has_begun_rest(
   until: Moment,
 ) -> Bool {
   before.status(name, now) is :held(holding)
+    and holding.since <= now
     and after.free_at(name, now) == until
     and after.latest_end(name) == now + before.policy.longest_rest
     and (until == now or after.is_resting_for(holding.owner, name, now))
-    and now + before.policy.earned_rest(max(now - holding.since, 0s))
+    and now + before.policy.earned_rest(now - holding.since)
       <= until
       <= now + before.policy.longest_rest
     and until == before.due_end(name, now)
@@ -1184,15 +1195,16 @@ pub spec fn is_held_or_protected(before: Registry, after: Registry, name: Name) 
 
 // When a held name's rest would end if it were given up now, and nobody looked it up.
 pub spec fn Registry.due_end(self, name: Name, now: Moment) -> Moment {
-  claimed_at = if @status(name, now) is :held(holding) { holding.since } else { now }
-  earned_end = max(now, claimed_at) + @policy.earned_rest(@time_held(name, now))
+  earned_end = now + @policy.earned_rest(@time_held(name, now))
   interrupted_end = @interrupted_end(name) else earned_end
   max(earned_end, interrupted_end)
 }
 
-// The rest that a held name is due would end more than the longest rest after `now`.
+// A name's hold began after `now`, or the rest that it's due would end more than the longest rest
+// after that.
 pub spec fn Registry.is_too_early(self, name: Name, now: Moment) -> Bool {
-  @due_end(name, now) > now + @policy.longest_rest
+  (@status(name, now) is :held(holding) and now < holding.since)
+    or @due_end(name, now) > now + @policy.longest_rest
 }
 
 // Every date before `until` is too early to give up a held name, and no other date is.

@@ -79,14 +79,14 @@ test "the last owner can reclaim a name at any time in its rest" {
   expect registry.claim("bob", oak, on(500)) fails :taken
 }
 
-test "an owner whose claim is dated far in the future keeps the name until that date is near" {
+test "an owner whose claim is dated far in the future keeps the name until that date" {
   var registry = Registry.new()
   registry.claim("ann", oak, on(1_000_000))
-  expect registry.release("ann", oak, on(10)) fails :too_early_until(on(999_827))
+  expect registry.release("ann", oak, on(10)) fails :too_early_until(on(1_000_000))
   expect registry.holder(oak) == "ann"
 }
 
-test "so does one who reclaims a name whose release was dated far in the future" {
+test "one who reclaims a name whose release was dated far in the future keeps it nearly as long" {
   var registry = Registry.new()
   registry.claim("ann", oak, on(0))
   expect registry.release("ann", oak, on(1_000_000)) == on(1_000_090)
@@ -488,18 +488,11 @@ test "a rest that would run past the end of time stops there" {
 }
 
 // Every time here is true. The request from day 10 just arrives after the claim on day 100.
-test "a name still rests if an old request gives it up" {
+test "a name is still held if an old request tries to give it up" {
   var registry = Registry.new()
   registry.claim("ann", oak, on(100))
-  until = if each(true, false) {
-    registry.release("ann", oak, on(10))
-  } else {
-    registry.rename("ann", oak, elm, on(10))
-  }
-
-  expect registry.claim("bob", oak, on(100)) fails :resting_until(on(107))
-  expect until == on(107)
-  registry.claim("bob", oak, on(107))
+  expect give_up(edit registry, oak, each(none, some(elm)), on(10)) fails :too_early_until(on(100))
+  expect registry.claim("bob", oak, each(on(100), on(107))) fails :taken
 }
 
 test "a lookup that's dated before the release, but arrives after it, extends the rest" {
@@ -555,7 +548,7 @@ fn with_oak_claimed_on_day_1000() -> Registry {
 
 test "a release that's dated too early is refused, and the hold carries on" {
   var registry = with_oak_claimed_on_day_1000()
-  expect registry.release("ann", oak, on(0)) fails :too_early_until(on(827))
+  expect registry.release("ann", oak, on(0)) fails :too_early_until(on(1000))
   expect registry == with_oak_claimed_on_day_1000()
   expect registry.claim("bob", oak, on(1000)) fails :taken
   expect registry.release("ann", oak, on(1010)) == on(1018)
@@ -563,20 +556,20 @@ test "a release that's dated too early is refused, and the hold carries on" {
 
 test "a date that's too early is refused after :not_yours, and before a fault of the new name" {
   var registry = with_oak_claimed_on_day_1000()
-  expect registry.rename("ann", oak, elm, on(0)) fails :too_early_until(on(827))
+  expect registry.rename("ann", oak, elm, on(0)) fails :too_early_until(on(1000))
   expect registry.status(elm, on(0)) == :free
 
   registry.claim("bob", elm, on(1000))
-  expect registry.rename("ann", oak, each(elm, oak), on(0)) fails :too_early_until(on(827))
+  expect registry.rename("ann", oak, each(elm, oak), on(0)) fails :too_early_until(on(1000))
   expect registry.release("bob", oak, on(0)) fails :not_yours
   expect registry.rename("bob", oak, ash, on(0)) fails :not_yours
 }
 
-test "a date isn't too early if the rest ends exactly the longest rest after it" {
+test "a name can be given up from the very moment of its claim" {
   var registry = with_oak_claimed_on_day_1000()
-  (successor, early) = (each(none, some(elm)), each(on(826), on(827) - 1us))
-  expect give_up(edit registry, oak, successor, early) fails :too_early_until(on(827))
-  expect give_up(edit registry, oak, successor, on(827)) == on(1007)
+  (successor, early) = (each(none, some(elm)), each(on(0), on(827), on(1000) - 1us))
+  expect give_up(edit registry, oak, successor, early) fails :too_early_until(on(1000))
+  expect give_up(edit registry, oak, successor, on(1000)) == on(1007)
   registry.claim("bob", oak, on(1007))
 }
 
@@ -586,32 +579,32 @@ test "a reclaimed name can't be given up until its interrupted rest fits in the 
   expect registry.release("ann", oak, on(1000)) == on(1090)
   registry.claim("ann", oak, on(5))
 
-  successor = each(none, some(elm))
-  expect give_up(edit registry, oak, successor, on(5)) fails :too_early_until(on(910))
+  (successor, early) = (each(none, some(elm)), each(on(4), on(5), on(910) - 1us))
+  expect give_up(edit registry, oak, successor, early) fails :too_early_until(on(910))
   expect give_up(edit registry, oak, successor, on(910)) == on(1090)
 }
 
-// Ann has a cap of 1, and ash rests for her until day 997. She claimed oak on day 1000.
-fn with_no_room_until_day_997() -> Registry {
+// Ann has a cap of 1, and ash rests for her until day 1010. She claimed oak on day 1000.
+fn with_no_room_until_day_1010() -> Registry {
   var registry = Registry.new(Policy { max_resting: 1 })
-  registry.claim("ann", ash, on(990))
-  _ = registry.release("ann", ash, on(990))
+  registry.claim("ann", ash, on(1003))
+  _ = registry.release("ann", ash, on(1003))
   registry.claim("ann", oak, on(1000))
   registry
 }
 
 test "a date that's too early is refused before the cap is" {
-  var registry = with_no_room_until_day_997()
+  var registry = with_no_room_until_day_1010()
   successor = each(none, some(elm))
-  expect give_up(edit registry, oak, successor, on(0)) fails :too_early_until(on(827))
-  expect give_up(edit registry, oak, successor, on(827)) fails :no_room_until(on(997))
-  expect give_up(edit registry, oak, successor, on(1000)) == on(1007)
+  expect give_up(edit registry, oak, successor, on(0)) fails :too_early_until(on(1000))
+  expect give_up(edit registry, oak, successor, on(1000)) fails :no_room_until(on(1010))
+  expect give_up(edit registry, oak, successor, on(1010)) == on(1018)
 }
 
 test "going back to an old name can be too early as well" {
-  var registry = with_no_room_until_day_997()
-  expect registry.rename("ann", oak, ash, on(0)) fails :too_early_until(on(827))
-  expect registry.rename("ann", oak, ash, on(827)) == on(1007)
+  var registry = with_no_room_until_day_1010()
+  expect registry.rename("ann", oak, ash, on(0)) fails :too_early_until(on(1000))
+  expect registry.rename("ann", oak, ash, on(1000)) == on(1007)
 }
 
 test "a call that's too early forgets no rest to make room" {
@@ -619,14 +612,18 @@ test "a call that's too early forgets no rest to make room" {
   registry.claim("ann", ash, on(0))
   _ = registry.release("ann", ash, on(0))
   registry.claim("ann", oak, on(1000))
-  expect give_up(edit registry, oak, each(none, some(elm)), on(10)) fails :too_early_until(on(827))
+  expect give_up(edit registry, oak, each(none, some(elm)), on(10)) fails :too_early_until(on(1000))
   expect registry.resting_names("ann", on(1)) == [ash]
 }
 
-test "a claim at the end of time can be given up from the longest rest before it" {
+test "a claim at the end of time can be given up then, and a rest that ends then a little sooner" {
   (start, end) = (Moment.epoch() - 1us * (1 << 59), Moment.epoch() + 1us * (1 << 59))
   var registry = Registry.new()
   registry.claim("ann", oak, end)
+  expect registry.release("ann", oak, start) fails :too_early_until(end)
+  expect registry.release("ann", oak, end) == end
+
+  registry.claim("ann", oak, start)
   expect registry.release("ann", oak, start) fails :too_early_until(end - day * 180)
   expect registry.release("ann", oak, end - day * 180) == end
 }
@@ -701,10 +698,23 @@ test "a closing that's too early for any name is refused whole, until it's in ti
   }
 
   before = copy registry
-  early = each(on(0), on(827), on(927) - 1us)
-  expect registry.close_account("ann", early) fails :too_early_until(on(927))
+  early = each(on(0), on(1000), on(1100) - 1us)
+  expect registry.close_account("ann", early) fails :too_early_until(on(1100))
   expect registry == before and Set.of(registry.held_names("ann")) == Set.of([ash, oak, elm])
-  expect registry.close_account("ann", on(927)) == ends([(ash, 1017), (oak, 1007), (elm, 1107)])
+  expect registry.close_account("ann", on(1100)) == ends([(ash, 1190), (oak, 1117), (elm, 1107)])
+}
+
+test "a closing waits for the latest claim, and for the rests that names were reclaimed from" {
+  var registry = Registry.new()
+  registry.claim("ann", oak, on(0))
+  _ = registry.release("ann", oak, on(1000))
+  registry.claim("ann", oak, on(5))
+
+  (claimed, earliest) = each((900, 910), (920, 920))
+  registry.claim("ann", elm, on(claimed))
+  early = each(on(4), on(900), on(earliest) - 1us)
+  expect registry.close_account("ann", early) fails :too_early_until(on(earliest))
+  expect registry.close_account("ann", on(earliest)).get(oak) == on(1090)
 }
 
 test "a closing keeps the rest that a name was reclaimed from, and the name then starts afresh" {
@@ -932,7 +942,7 @@ test "merging an account into itself, or one that has nothing, changes nothing e
 test "a merge is never too early, and the names are no easier to give up after it" {
   var registry = with_oak_claimed_on_day_1000()
   registry.merge_account("ann", "ann-2", on(0))
-  expect registry.release("ann-2", oak, on(0)) fails :too_early_until(on(827))
+  expect registry.release("ann-2", oak, on(0)) fails :too_early_until(on(1000))
 }
 
 test "an account in an old saved registry can be merged" {
@@ -1014,4 +1024,33 @@ test "a closing that's delivered again doesn't retire names that were claimed si
   expect registry.close_account("ann", each(on(100), on(155))) fails :too_early_until(on(160))
   expect Set.of(registry.held_names("ann")) == Set.of([elm, fir])
   expect registry.close_account("ann", on(160)) == ends([(elm, 168), (fir, 167)])
+}
+
+// README.md leaves the repeats in these four tests for the caller to drop.
+test "a repeated release isn't caught if the name was reclaimed at the same moment" {
+  var registry = with_oak_resting()
+  registry.claim("ann", oak, on(100))
+  expect registry.release("ann", oak, on(100)) == on(117)
+}
+
+test "a repeated claim takes back a name that was released since, with its old date" {
+  var registry = with_oak_resting()
+  registry.claim("ann", oak, on(0))
+  expect registry.status(oak, on(101)) == held_since("ann", 0)
+}
+
+test "a repeated closing retires a name that was claimed and released since" {
+  var registry = Registry.new()
+  _ = registry.close_account("ann", on(100))
+  registry.claim("ann", elm, on(150))
+  _ = registry.release("ann", elm, on(160))
+  expect registry.close_account("ann", on(100)) == ends([(elm, 168)])
+}
+
+test "a repeated merge moves a name that the duplicate's id has claimed since" {
+  var registry = with_a_duplicate()
+  registry.merge_account("ann-2", "ann", on(100))
+  registry.claim("ann-2", elm, on(150))
+  registry.merge_account("ann-2", "ann", on(100))
+  expect registry.status(elm, on(150)) == held_since("ann", 150)
 }

@@ -32,8 +32,8 @@ test "a hold earns its rest" {
 
 test "a name changes hands after its rest" {
   var registry = Registry.new()
-  (left_at, to) = (each(on(10), on(100)), if each(true, false) { some(elm) } else { none })
-  hold_then_change_hands(edit registry, "ann", oak, on(100), [], left_at, to, "bob", on(107))
+  to = each(none, some(elm))
+  hold_then_change_hands(edit registry, "ann", oak, on(100), [], on(100), to, "bob", on(107))
   expect registry.holder(oak) == "bob"
 }
 

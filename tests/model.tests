@@ -94,14 +94,14 @@ fn Story.is_resting(self, now: Int) -> Bool { not @is_held and now < @until }
 
 // How long a name has been held if it's given up now, and when the rest that it's due would end.
 fn Story.due(self, rules: Rules, now: Int) -> (Int, Int) {
-  time_held = @time_held + max(now - @since, 0)
+  time_held = @time_held + (now - @since)
   share = Int(i128(time_held) * i128(rules.percent) / 100)
   earned = min(rules.shortest() + share, rules.longest_earned())
-  (time_held, max(@until, max(now, @since) + earned))
+  (time_held, max(@until, now + earned))
 }
 
 fn Story.is_too_early(self, rules: Rules, now: Int) -> Bool {
-  @due(rules, now).1 > now + rules.longest()
+  now < @since or @due(rules, now).1 > now + rules.longest()
 }
 
 // Searches for the first date that isn't too early, given one that is.
