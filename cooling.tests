@@ -1054,3 +1054,32 @@ test "a repeated merge moves a name that the duplicate's id has claimed since" {
   registry.merge_account("ann-2", "ann", on(100))
   expect registry.status(elm, on(150)) == held_since("ann", 150)
 }
+
+test "a release that's dated too late doesn't give away a rest that a merge brought" {
+  var registry = Registry.new(Policy { max_resting: 2 })
+  for (owner, name) in [("ann-2", oak), ("ann", ash), ("ann", fir)] {
+    registry.claim(owner, name, on(0))
+  }
+
+  _ = registry.release("ann-2", oak, on(100))
+  _ = registry.release("ann", ash, on(110))
+  registry.merge_account("ann-2", "ann", on(111))
+  expect registry.release("ann", fir, on(1000)) == on(1090)
+
+  expect registry.claim(each("bob", "ann"), oak, on(112)) fails :resting_until(on(117))
+  expect registry.status(ash, on(112)) == resting_for_ann(128)
+  expect registry.status(oak, on(112)) == retired_until(117)
+  registry.claim("bob", oak, on(117))
+}
+
+test "a rest that gives way to a rename is retired, and lookups extend it until it's swept" {
+  var registry = Registry.new(Policy { max_resting: 1 })
+  registry.claim("ann", oak, on(0))
+  _ = registry.rename("ann", oak, elm, on(100))
+  expect registry.rename("ann", elm, fir, on(1000)) == on(1090)
+  expect registry.status(oak, on(110)) == retired_until(117)
+  expect registry.forwards_to(oak, on(110)) is none
+
+  expect registry.look_up(oak, on(110)) == retired_until(124)
+  expect registry.sweep(on(124)) == 1
+}
