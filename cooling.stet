@@ -118,6 +118,10 @@ pub type Registry {
   claim every pub method except [merge_account] {
     every name: Name { is_held_or_protected(old self, self, name) }
   }
+  // Only a sweep forgets a rest. Whatever its date, no other call frees a name any sooner.
+  claim every pub method except [sweep] {
+    every name: Name { is_taken_or_rests_on(old self, self, name) }
+  }
   // Nothing retires a name but a closing, or a merge that has no room for a rest that's over.
   claim every pub method except [close_account, merge_account] {
     every name: Name { (old self).is_retired(name) or not @is_retired(name) }
@@ -1191,6 +1195,16 @@ pub spec fn is_held_or_protected(before: Registry, after: Registry, name: Name) 
       after.is_resting_for(hold.owner, name, time) or after.status(name, time) is :retired(_)
     }
   }
+}
+
+// A name that had a rest is now held, or else still isn't free at any time in that rest, and has
+// the same limit on how far lookups can extend it.
+pub spec fn is_taken_or_rests_on(before: Registry, after: Registry, name: Name) -> Bool {
+  limit = before.latest_end(name) else return true
+  after.holder(name) is not none
+    or after.latest_end(name) == limit and every time: Moment {
+      before.status(name, time) is :free or after.status(name, time) is not :free
+    }
 }
 
 // When a held name's rest would end if it were given up now, and nobody looked it up.

@@ -134,6 +134,33 @@ pub fn hold_then_change_hands(
   registry.claim(stranger, name, taken_at)
 }
 
+// Whatever its date, and whether or not it's refused, giving up one name changes no answer to a
+// stranger's claim of another, at any time. The one exception is the new name in a rename, which
+// the owner then holds.
+pub fn give_up_then_stranger_asks(
+  edit registry: Registry,
+  owner: Str,
+  name: Name,
+  successor: Name?,
+  now: Moment,
+  stranger: Str,
+  other: Name,
+  time: Moment,
+) -> Refusal? {
+  require stranger != owner and other != name
+
+  claim result == (old registry).claim_refusal(stranger, other, time)
+    or (other == successor and registry.holder(other) == owner)
+
+  if successor is some(to) {
+    _ = registry.rename(owner, name, to, now) catch _ {}
+  } else {
+    _ = registry.release(owner, name, now) catch _ {}
+  }
+
+  registry.claim_refusal(stranger, other, time)
+}
+
 fn give_up(
   edit registry: Registry,
   owner: Str,

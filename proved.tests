@@ -37,6 +37,16 @@ test "a name changes hands after its rest" {
   expect registry.holder(oak) == "bob"
 }
 
+test "a stranger waits no less for a name when another is given up too late" {
+  var registry = Registry.new(Policy { max_resting: 1 })
+  for name in [oak, elm] { registry.claim("ann", name, on(0)) }
+  _ = registry.release("ann", oak, on(100))
+  to = each(none, some(ash))
+  expect give_up_then_stranger_asks(edit registry, "ann", elm, to, on(1000), "bob", oak, on(101))
+    == :resting_until(on(117))
+  expect registry.holder(elm) is none
+}
+
 test "a name is kept through stale requests, and follows a merge" {
   var registry = Registry.new()
   actions: List<Action> = [:release(oak), :rename(oak, elm), :close_account, :merge_into("cy")]
