@@ -19,6 +19,7 @@
 12. A closing or a merge happens whole or not at all, and changes nobody else's names.
 13. After a merge I still hold every name that either account held, and no stranger gets a name of mine any sooner because of it.
 14. No request that's dated before I took a name makes me lose it.
+15. Whatever its date, my giving up one name never lets a stranger have another of my names sooner.
 
 ## Other rules
 - The lengths of rests and the cap are in a Policy, whose defaults are in README.md.
@@ -46,8 +47,8 @@
 - After a merge, an old name of either account forwards whenever the merged account holds the name that it led to. It doesn't follow a rename that the other account made before the merge.
 - Listing an owner's names and closing their account take time in proportion to that owner's names alone, and a merge to the two accounts' names at most.
 - A lookup counts if it arrives after the release, even when it's dated before it. A reclaimed name's holds each count in full, even when their dates overlap. Both can only lengthen a rest.
-- Each call judges a rest by its own time, so one that's dated too late can end a rest for good. A claim or a rename ends the rest of the name that it takes, and a sweep ends all that it finds over, whether or not they're retired. A release or a rename that needs room under the cap ends one of the owner's own, the first that was due to end, or any one of those in a tie.
-- When a release at the cap is dated too late, the cap (rule 6) wins over the rest (rule 2). With a cap of 1, release x on day 1 and y on "day 1000", and someone else can claim x on day 2.
+- Each call judges a rest by its own time, so one that's dated too late can end a rest for good. A claim or a rename ends the rest of the name that it takes, and a sweep ends all that it finds over, whether or not they're retired.
+- A release or a rename that needs room under the cap retires one of the owner's rests that's over by its date: the first that was due to end, or any one of those in a tie. It keeps its end and its limit on lookups, until a sweep forgets and counts it. So if that date is too late, the name is no sooner free, but the owner can't reclaim it and it doesn't forward.
 - The registry keeps no history. A query about an earlier time sees today's holders, and not the rests that have been forgotten.
 - Time ends about 18,000 years after 1970, and so does any rest that would run past that.
 - Look-alike names are the caller's to rule out. To `Name.typed`, "ann" with a zero-width space or in full-width letters is another name, and Turkish "IŞIK" and "ışık" are two names.

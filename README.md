@@ -45,11 +45,11 @@ An owner is any text that doesn't change, such as an account's id, and may hold 
 | `held_names(owner)` | Lists the names that an owner holds. |
 | `resting_names(owner, now)` | Lists the names that are resting for an owner. |
 | `claim_refusal(owner, name, now)` | Says why a claim would be refused, without making it. |
-| `sweep(now)` | Forgets the rests that have ended, so that their memory can be reused. Names come free without it. |
+| `sweep(now)` | Forgets the rests that have ended, so that their memory can be reused. Names come free without it, but nothing else forgets one. |
 
 The first five can fail with a `Refusal`, which is `:taken`, `:already_yours`, `:not_yours`, `:resting_until(time)`, `:too_early_until(time)` (see Wrong dates) or, at the cap, `:no_room_until(time)`.
 
-A registry is a plain value. Save it with `bytes.encode(registry)`, and read it with `bytes.try_decode<Registry>(saved)`. What earlier versions saved still opens, but they can't read a registry that has a retired name. If your program ran `stet accept` with a version that had no `held_names`, `stet check` stops until you confirm that `Registry` is now read as `Saved`. The bytes are the same, so run `stet accept` with each `:same` and `=` that its errors suggest, all in one command, and never with `:lost`.
+A registry is a plain value. Save it with `bytes.encode(registry)`, and read it with `bytes.try_decode<Registry>(saved)`. What earlier versions saved still opens, but those with no `close_account` can't read a registry that has a retired name, which a release or a rename at the cap also leaves. If your program ran `stet accept` with a version that had no `held_names`, `stet check` stops until you confirm that `Registry` is now read as `Saved`. The bytes are the same, so run `stet accept` with each `:same` and `=` that its errors suggest, all in one command, and never with `:lost`.
 
 Most calls take constant time. `rename`, `resting_names` and a `release` at the cap visit the owner's rests, `held_names` visits the names that they hold, `close_account` visits both, and `sweep` visits every name. `merge_account` visits the duplicate's names, and sorts the two accounts' rests. An owner's rests include those that have ended and haven't been swept, up to `max_resting` in all, so sweep regularly if that's in the thousands. With a million names, a claim, a rename, a lookup, or closing or merging a one-name account took about a microsecond or less. Closing or merging an account of 500,000 names took about a quarter of a second, and merging two with 250,000 rests each took about a third (test/scale.stet).
 
@@ -126,7 +126,8 @@ A closing is refused whole if it's too early for any name that the owner holds, 
 
 - An owner whose claim is dated far in the future keeps the name until that date. One who reclaims a name whose release was dated far in the future keeps it until that date is near. Until then, their account can't be closed.
 - An early date that this rule doesn't catch still starts a rest early, so the name may be free at once. If Ann claims a name on day 0, and her release on day 1000 is dated day 10, its rest ends on day 18.
-- A claim, a release, a rename or a sweep that's dated too late can end a rest early.
+- A claim or a rename that's dated too late can take a name whose rest isn't over, and such a sweep can end any rest early.
+- A release or a rename that's dated too late frees none of the owner's other names early. But at the cap, it retires the rest that was first due to end, where the right date might have been refused. That name keeps its end, but can't be reclaimed and doesn't forward.
 - A closing that's dated too late cuts no rest short, but the names that were held stay retired until after that date, and that can't be undone.
 - A merge that's dated too late frees no name early either. But if the two accounts' rests don't all fit under the cap, it retires the first that were due to end, where the right date might have been refused. Those names keep their ends, but can't be reclaimed and don't forward.
 
@@ -160,10 +161,9 @@ So a name that was held for 100 days rests for 17, or for 24 if it's looked up 1
 ## What's proved
 These hold for every policy, and for times in any order. The claims are on each call in cooling.stet, and those about several calls are in proved.stet. They're written in terms of `status` and the definitions at the end of cooling.stet, so read those as part of them.
 
-**The proofs take the owners and dates that you pass as true.** A release that's dated too early starts its rest too early (see Wrong dates). A call that's dated after a rest's end treats that rest as over, even if the date is wrong. With such a date, these calls can end a rest for good, so they're exceptions to the rules below:
+**The proofs take the owners and dates that you pass as true.** A release that's dated too early starts its rest too early (see Wrong dates). A call that's dated after a rest's end treats that rest as over, even if the date is wrong. With such a date, these calls can end or retire a rest, so they're exceptions to the rules below:
 - A sweep forgets it, and anyone who claims that name, or renames to it, gets the name.
-- Its owner's release or rename may forget it, to make room under the cap. After a merge, that can be a rest from either account.
-- Its owner's merge may retire it, to make room under the cap. The name keeps its end, but can't be reclaimed and doesn't forward.
+- Its owner's release, rename or merge may retire it, to make room under the cap. The name keeps its end, but can't be reclaimed and doesn't forward.
 
 The rules are:
 - **Owners.** A claim succeeds exactly when the name is free or resting for that owner. A name has one owner at most, since the registry has one entry for it.
@@ -176,16 +176,16 @@ The rules are:
 - **Closing.** A closing is refused exactly when it's too early for a name that you hold, which it never is when dates are in order. Otherwise it retires each name that you hold for the rest that a release would be due, and each of your resting names until the end that it had. It returns just those that aren't free by its date, with their ends. You then hold nothing, the registry no longer has your id as an owner, and nobody else's names have changed.
 - **Merging.** A merge is refused exactly when two different accounts have more names resting between them than the cap. Otherwise the merged account gets every name that either holds or has resting, with the same dates, time held and rest due. The registry no longer has the duplicate's id as an owner. If the duplicate is the same account, or an id that the registry doesn't have, nothing changes.
 - **Merging and other people.** Whatever its date, the merge itself makes no name come free sooner or later, changes no answer to a stranger's claim, and changes nobody else's names.
-- **Retired names.** Only a closing or a merge retires a name. A merge retires only rests that are over by its date, as few as the cap allows, and the earliest first. A retired name has no holder, never forwards and is in nobody's list. Nobody gets it before its end, not even the closed id.
+- **Retired names.** Only a closing retires a name, or a release, a rename or a merge that has no room under the cap. Those three retire only the owner's rests that are over by their date, the earliest first, and each keeps its end and its limit on lookups. A release or a rename retires one at most, and a merge as few as the cap allows. A retired name has no holder, never forwards and is in nobody's list. Nobody gets it before its end, not even the closed id.
 - **Lookups.** A lookup extends a rest as the policy says, and changes nothing else. However many there are, the name is free once the longest rest has passed since its release, or since the closing if it was held until then.
 - **Forwarding.** While your old name rests for you, it forwards to the name that you renamed it to, and follows your later renames of that one. It forwards nowhere while you don't hold that name, and resumes when you get it back. No other call moves it. After a merge, the same goes for the old names of both accounts, and the names that the merged account holds. A name only ever forwards to one that's held, and by the same owner, so forwarding can't loop.
 - **The cap.** No owner has more resting names than the cap. A release or a rename with no other fault is refused for want of room exactly when it would exceed that.
-- **Other names.** A claim, a release or a rename leaves the names that it wasn't given alone, apart from that forwarding, and from forgetting one of the caller's ended rests to make room.
+- **Other names.** A claim, a release or a rename leaves the names that it wasn't given alone, apart from that forwarding, and from retiring one of the caller's ended rests to make room. So whatever its date, giving up one name never lets a stranger have another sooner. No call but a sweep makes a resting or retired name free any sooner.
 - **Refusals.** A refused call changes nothing, and gives the refusal that fits. The time in one is exactly when the name comes free, the owner has room or the date is no longer too early, if nothing else happens.
 - A sweep forgets just the rests that have ended by its time, and changes no name's status from then on.
 - No call changes a registry's policy, and none panics.
 
 ## What's only tested or checked
-- **Tested:** how typed names are compared, the count that `sweep` returns, that a release or a rename forgets a rest only when it has to, the text of a refusal, and the policy's defaults. So is saving: that a registry reads back the same, that bytes from earlier versions still do, that the bytes don't contain a closed or merged id, and that bytes which break the cap or the longest rest are refused.
+- **Tested:** how typed names are compared, the count that `sweep` returns, that a rename back to a name whose rest is over retires nothing, the text of a refusal, and the policy's defaults. So is saving: that a registry reads back the same, that bytes from earlier versions still do, that the bytes don't contain a closed or merged id, and that bytes which break the cap or the longest rest are refused.
 - **Tested against a model** that replays a log (tests/model.tests): what the calls return, and every name's status and owner's lists after each one. Its histories have generated policies, closings, merges, times that go back or are far off, and restarts from saved bytes.
 - **Checked at run time:** a Policy is checked when it's made, and an invalid one panics. Saved bytes are checked as they're read, against the cap, the longest rest, the list of each owner's rests and the owner of a rest that was reclaimed. That isn't a checksum, so damage that leaves a valid registry isn't noticed.

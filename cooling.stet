@@ -19,8 +19,8 @@ pub data Holding { owner: Text, since: Moment }
 // A name is free from the moment `until`.
 pub data Resting { last_owner: Text, until: Moment, forwards_to: Name? = none }
 
-// A name rests for nobody if its owner has closed their account, or a merge that was dated after
-// its end had no room for it. It's free from the moment `until`.
+// A name rests for nobody if its owner has closed their account, or a call that was dated after its
+// end needed its room under the cap. It's free from the moment `until`.
 pub data Retired { until: Moment }
 
 pub type Status = free | held(Holding) | resting(Resting) | retired(Retired)
@@ -65,10 +65,10 @@ data Rest {
   successor: Name?,
 } where held_for >= 0s
 
-// All that's kept of a rest once its owner has closed their account, or a merge had no room for it.
+// All that's kept of a rest once its owner has closed their account, or has needed its room.
 data Retirement { since: Moment, until: Moment }
 
-// A rest stays here after it has ended, until it's replaced or swept, or its owner needs the room.
+// A rest stays here after it has ended, until it's replaced or swept.
 type Entry = held(Hold) | released(Rest) | retired(Retirement)
 
 pub type Registry {
@@ -122,8 +122,8 @@ pub type Registry {
   claim every pub method except [sweep] {
     every name: Name { is_taken_or_rests_on(old self, self, name) }
   }
-  // Nothing retires a name but a closing, or a merge that has no room for a rest that's over.
-  claim every pub method except [close_account, merge_account] {
+  // Nothing retires a name but a closing, or a call that needs the room of a rest that's over.
+  claim every pub method except [release, rename, close_account, merge_account] {
     every name: Name { (old self).is_retired(name) or not @is_retired(name) }
   }
 
@@ -774,7 +774,8 @@ fn Registry.redirect(edit self, owner: Str, from: Name, to: Name) {
   }
 }
 
-// Makes sure that an owner can have one more rest, by forgetting one that has ended if need be.
+// Makes sure that an owner can have one more rest, by retiring one that has ended if need be. It
+// isn't just forgotten, which would cut it short if this date were too late.
 fn Registry.make_room(edit self, owner: Str, now: Moment) fails Refusal {
   claim fails == (old self).is_at_cap(owner, now)
   claim if fails refusal {
@@ -796,11 +797,10 @@ fn Registry.make_room(edit self, owner: Str, now: Moment) fails Refusal {
 
   (first, until) = @first_to_end(released) else panic("the cap is at least 1")
   if now < until { fail :no_room_until(until) }
-  @forget_rest(first)
+  @retire_rest(first)
 }
 
 // Makes sure that two owners' rests fit under one cap, by retiring some that have ended if need be.
-// They aren't just forgotten, which would cut them short if this date were too late.
 fn Registry.make_room_to_merge(edit self, duplicate: Str, into: Str, now: Moment) fails Refusal {
   proved require duplicate != into
 
@@ -1288,7 +1288,7 @@ pub spec fn is_redirected(
 }
 
 // An owner had no room for another rest, so the first of theirs to end, which had ended by `now`,
-// has been forgotten. It's the only way that a call about one name can free another.
+// has been retired with the same dates. No other rest of theirs has.
 pub spec fn has_made_room(
   before: Registry,
   after: Registry,
@@ -1300,10 +1300,10 @@ pub spec fn has_made_room(
     and rest.last_owner == owner
     and rest.until <= now
     and not before.has_room(owner)
-    and not after.entries.has(name)
+    and has_retired_rest(before, after, name)
     and every other: Name {
       if before.entries.get(other) is some(:released(another)) and another.last_owner == owner {
-        rest.until <= another.until and (other == name or after.entries.has(other))
+        rest.until <= another.until and (other == name or after.rest_end(owner, other) is not none)
       }
     }
 }

@@ -286,14 +286,15 @@ test "a sweep forgets just the rests that have ended" {
   expect registry.entries.keys() == [ash] and registry.released_by.is_empty()
 }
 
-test "an owner who keeps renaming needs no more memory, even with no sweep" {
+test "an owner who keeps renaming keeps only the cap's rests, and a sweep forgets the others" {
   var registry = Registry.new()
   registry.claim("ann", Name.exact("0"), on(0))
   for n in 0..100 {
     _ = registry.rename("ann", Name.exact("{n}"), Name.exact("{n + 1}"), on(n * 10))
   }
 
-  expect registry.entries.size == 6
+  expect registry.released_by["ann"].size == 5
+  expect registry.sweep(on(990)) == 99 and registry.entries.size == 2
 }
 
 test "a saved registry carries on where it left off" {
@@ -383,8 +384,8 @@ fn with_no_room() -> Registry {
   registry
 }
 
-// Keeping oak would put Ann over the cap on day 2. The cap wins (see NOTES.md).
-test "a release or a rename that's dated too late ends a rest of the owner's to make room" {
+// Keeping oak would put Ann over the cap on day 2.
+test "a release or a rename that's dated too late retires a rest of the owner's to make room" {
   var registry = with_no_room()
   _ = if each(true, false) {
     registry.release("ann", elm, on(1000))
@@ -394,24 +395,32 @@ test "a release or a rename that's dated too late ends a rest of the owner's to 
 
   expect registry.resting_names("ann", on(2)) == [elm]
   expect registry.claim("cy", ash, on(2)) fails :resting_until(on(7))
-  registry.claim("cy", oak, on(2))
+  expect registry.claim("cy", oak, on(2)) fails :resting_until(on(7))
+  expect registry.status(oak, on(2)) == retired_until(7)
 }
 
-test "it ends only the rest that was due to end first" {
+test "it retires only the rest that was due to end first" {
   var registry = at_the_cap()
   _ = registry.release("ann", ash, on(1000))
   expect Set.of(registry.resting_names("ann", on(102))) == Set.of([oak, ash])
 }
 
-test "it ends no rest if the owner has room, or if it's refused" {
+test "it retires no rest if the owner has room, or if it's refused" {
   var roomy = with_oak_resting()
   roomy.claim("ann", elm, on(100))
   _ = roomy.release("ann", elm, on(1000))
-  expect roomy.claim("bob", oak, on(101)) fails :resting_until(on(117))
+  expect roomy.status(oak, on(101)) == resting_for_ann(117)
 
   var full = with_no_room()
   expect full.rename("ann", elm, elm, on(1000)) fails :already_yours
   expect full == with_no_room()
+}
+
+test "a rest that gave way keeps the limit on lookups from its own release" {
+  var registry = with_no_room()
+  _ = registry.release("ann", elm, on(1000))
+  for days in 0..180 { expect registry.look_up(oak, on(days)) is :retired(_) }
+  expect registry.look_up(oak, on(180)) == :free
 }
 
 test "a claim that's dated too late takes a resting name, and frees no other" {
@@ -607,7 +616,7 @@ test "going back to an old name can be too early as well" {
   expect registry.rename("ann", oak, ash, on(1000)) == on(1007)
 }
 
-test "a call that's too early forgets no rest to make room" {
+test "a call that's too early retires no rest to make room" {
   var registry = Registry.new(Policy { max_resting: 1 })
   registry.claim("ann", ash, on(0))
   _ = registry.release("ann", ash, on(0))

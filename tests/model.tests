@@ -201,10 +201,16 @@ fn Model.take_name(edit self, who: Who, word: Word, now: Int) fails Refusal {
 }
 
 // Tries the change on a copy, and keeps it if that leaves the owner within the cap. If they'd be
-// over it at an earlier time, the first of their old rests to end is forgotten. The rules allow any
-// of those in a tie, so the model prefers one that's in `gone`.
-fn Model.give_up(edit self, who: Who, word: Word, successor: Word?, now: Int, gone: [Word]) -> Reply
-    fails Refusal {
+// over it at an earlier time, the first of their old rests to end is retired. The rules allow any
+// of those in a tie, so the model prefers one that's in `retired`.
+fn Model.give_up(
+  edit self,
+  who: Who,
+  word: Word,
+  successor: Word?,
+  now: Int,
+  retired: [Word],
+) -> Reply fails Refusal {
   if not @holds(who, word) { fail :not_yours }
   if @story(word).is_too_early(@rules, now) {
     fail :too_early_until(moment(@story(word).first_date_in_time(@rules, now)))
@@ -216,13 +222,13 @@ fn Model.give_up(edit self, who: Who, word: Word, successor: Word?, now: Int, go
   after.log.push(Event { time: now, word, action: :gave_up(successor) })
   if successor is some(next) { after.take_name(who, next, now) }
   if after.resting(who, dawn).size > @rules.cap {
-    first = @resting(who, dawn).min_by(rest => (@story(rest).until, not gone.has(rest)))
+    first = @resting(who, dawn).min_by(rest => (@story(rest).until, not retired.has(rest)))
       else panic("the cap is 0")
     if after.resting(who, now).size > @rules.cap {
       fail :no_room_until(moment(@story(first).until))
     }
 
-    after.log.push(Event { time: now, word: first, action: :forgotten })
+    after.log.push(Event { time: now, word: first, action: :retired })
   }
 
   self = after
@@ -246,7 +252,7 @@ fn Model.close(edit self, who: Who, now: Int) -> Reply fails Refusal {
 
 // Tries the merge on a copy, and keeps it if that leaves the account within the cap. While it would
 // be over it at an earlier time, the first of its rests to end is retired, with ties as above.
-fn Model.merge(edit self, duplicate: Who, into: Who, now: Int, gone: [Word]) fails Refusal {
+fn Model.merge(edit self, duplicate: Who, into: Who, now: Int, retired: [Word]) fails Refusal {
   var after = copy self
   for word in Word.all.filter(word => @story(word).owner == duplicate) {
     after.log.push(Event { time: now, word, action: :moved_to(into) })
@@ -261,7 +267,7 @@ fn Model.merge(edit self, duplicate: Who, into: Who, now: Int, gone: [Word]) fai
   if date != now { fail :no_room_until(moment(date)) }
 
   while after.resting(into, dawn).size > @rules.cap {
-    first = after.resting(into, dawn).min_by(rest => (@story(rest).until, not gone.has(rest)))
+    first = after.resting(into, dawn).min_by(rest => (@story(rest).until, not retired.has(rest)))
       else panic("the cap is 0")
     after.log.push(Event { time: now, word: first, action: :retired })
   }
@@ -269,13 +275,13 @@ fn Model.merge(edit self, duplicate: Who, into: Who, now: Int, gone: [Word]) fai
   self = after
 }
 
-fn Model.apply(edit self, step: Step, now: Int, gone: [Word]) -> Reply fails Refusal {
+fn Model.apply(edit self, step: Step, now: Int, retired: [Word]) -> Reply fails Refusal {
   match step {
     :take_name(who, word) => @take_name(who, word, now)
-    :release(who, word) => return @give_up(who, word, none, now, gone)
-    :rename(who, from, to) => return @give_up(who, from, to, now, gone)
+    :release(who, word) => return @give_up(who, word, none, now, retired)
+    :rename(who, from, to) => return @give_up(who, from, to, now, retired)
     :close(who) => return @close(who, now)
-    :merge(duplicate, into) => @merge(duplicate, into, now, gone)
+    :merge(duplicate, into) => @merge(duplicate, into, now, retired)
     :look_up(word) => {
       @log.push(Event { time: now, word, action: :looked_up })
       return :found(@status(word, now))
@@ -355,11 +361,8 @@ fn compare(rules: Rules, steps: [Step]) {
   for step in steps {
     now = (clock + replace(edit slip, 0)) * rules.tick.micros
     reply = apply(edit registry, step, moment(now)) catch refusal { Reply.refused(refusal) }
-    gone = Word.all.filter(word => {
-      registry.status(name_of(word), moment(dawn)) is :free | :retired(_)
-    })
-
-    expected = model.apply(step, now, gone) catch refusal { Reply.refused(refusal) }
+    retired = Word.all.filter(word => registry.status(name_of(word), moment(dawn)) is :retired(_))
+    expected = model.apply(step, now, retired) catch refusal { Reply.refused(refusal) }
     expect reply == expected
 
     match step {
