@@ -1092,3 +1092,43 @@ test "a rest that gives way to a rename is retired, and lookups extend it until 
   expect registry.look_up(oak, on(110)) == retired_until(124)
   expect registry.sweep(on(124)) == 1
 }
+
+const realname = Name.exact("realname")
+
+fn with_a_rename_undone() -> Registry {
+  var registry = Registry.new()
+  registry.claim("ann", oak, on(0))
+  _ = registry.rename("ann", oak, realname, on(10))
+  _ = registry.rename("ann", realname, oak, on(11))
+  expect registry.sweep(on(1000)) == 1
+  registry
+}
+
+test "a rename that was undone leaves nothing in the saved bytes once it's swept" {
+  var registry = with_a_rename_undone()
+  expect not bytes.encode(registry).contains("realname")
+  expect registry.release("ann", oak, on(1000)) == on(1090)
+}
+
+// A release in which a hold kept where it had forwarded made those same calls, and wrote these.
+// Don't write them again.
+const with_a_trace: List<Text> = [
+  "83bf34ddb7abed86d10f3d588378eb8edde0b4fc051c00a0e3d08c1d0040c7a119011d00c0b77d12",
+  "070a1d00806ffb240e606281d8f3436f616bc10fa0837001ab1cb3b9851a02c80bab1c5b99fa9b43",
+  "616e6e81d8f3487265616c6e616d651c00c0692ac91c00c0692ac91d00c024196a011c00204148dd",
+  "43616e6e",
+]
+
+test "an older registry loses that trace once it's read and saved again, and nothing else" {
+  saved = codec.from_hex(with_a_trace.join("")) else panic("it's hex")
+  expect saved.contains("realname")
+
+  var registry = bytes.try_decode<Registry>(saved) else panic("it reads back")
+  expect not bytes.encode(registry).contains("realname")
+  expect registry == with_a_rename_undone()
+  expect registry.release("ann", oak, on(1000)) == on(1090)
+
+  service =
+    bytes.try_decode<Service>(concat([[0x81, 0x61, 0xeb], saved])) else panic("it reads back")
+  expect not bytes.encode(service).contains("realname")
+}
