@@ -4,7 +4,8 @@ import bytes
 import cooling { Holding, Name, Policy, Refusal, Registry, Resting, Retired, Status }
 import random
 
-// With so few of each, steps often collide. An id is too long to turn up in saved bytes by chance.
+// With so few of each, steps often collide. An id or a name is too long to turn up in saved
+// bytes by chance.
 table Who | id: Str {
   ann     | "account-of-ann"
   bob     | "account-of-bob"
@@ -158,7 +159,8 @@ fn Model.resting(self, who: Who, now: Int) -> List<Word> {
 }
 
 // Follows an owner from the time that they left a name, through each of their later renames, and
-// into each account that they've been merged into.
+// into each account that they've been merged into. They may no longer hold the name that it
+// reaches.
 fn Model.follow(self, left_at: Int) -> Word? {
   // A rename is logged as giving up one name and then taking the other.
   :gave_up(some(first)) = @log[left_at].action else return none
@@ -173,7 +175,14 @@ fn Model.follow(self, left_at: Int) -> Word? {
     }
   }
 
-  if @holds(who, word) { word } else { none }
+  word
+}
+
+// A registry only has a use for a name that's held or has a rest, or that an owner's rest leads to.
+fn Model.needs(self, word: Word) -> Bool {
+  @status(word, dawn) != :free or Word.all.any(other => {
+    @status(other, dawn) is :resting(_) and @follow(@story(other).left_at) == word
+  })
 }
 
 fn Model.status(self, word: Word, now: Int) -> Status {
@@ -188,7 +197,12 @@ fn Model.status(self, word: Word, now: Int) -> Status {
 
   if now >= story.until { return :free }
 
-  forwards_to = @follow(story.left_at).map(name_of)
+  forwards_to: Name? = if @follow(story.left_at) is some(next) and @holds(who, next) {
+    name_of(next)
+  } else {
+    none
+  }
+
   :resting(Resting { last_owner: who.id, until: moment(story.until), forwards_to })
 }
 
@@ -298,7 +312,7 @@ fn Model.apply(edit self, step: Step, now: Int, retired: [Word]) -> Reply fails 
 }
 
 fn moment(micros: Int) -> Moment { Moment.epoch() + 1us * micros }
-fn name_of(word: Word) -> Name { Name.exact(word.name) }
+fn name_of(word: Word) -> Name { Name.exact("name-{word.name}") }
 
 fn registry_with(rules: Rules) -> Registry {
   Registry.new(Policy {
@@ -355,6 +369,13 @@ fn expect_same_answers(registry: Registry, model: Model, now: Int) {
   }
 }
 
+fn expect_only_needed_names(registry: Registry, model: Model) {
+  saved = bytes.encode(registry)
+  for word in Word.all {
+    expect saved.contains(name_of(word).text) == model.needs(word)
+  }
+}
+
 fn compare(rules: Rules, steps: [Step]) {
   var registry = registry_with(rules), model = Model { rules }
   var clock = 0, slip = 0
@@ -365,6 +386,7 @@ fn compare(rules: Rules, steps: [Step]) {
     expected = model.apply(step, now, retired) catch refusal { Reply.refused(refusal) }
     expect reply == expected
 
+    if step is :sweep | :restart { expect_only_needed_names(registry, model) }
     match step {
       :wait(ticks) => clock += ticks
       :go_back(ticks) => clock -= ticks
