@@ -20,6 +20,7 @@
 13. After a merge I still hold every name that either account held, and no stranger gets a name of mine any sooner because of it.
 14. No request that's dated before I took a name makes me lose it.
 15. Whatever its date, my giving up one name never lets a stranger have another of my names sooner.
+16. A name that I hold reveals nothing of where it once forwarded, even in the saved bytes.
 
 ## Other rules
 - The lengths of rests and the cap are in a Policy, whose defaults are in README.md.
@@ -31,6 +32,7 @@
 - Claiming a name that you hold is refused, and so is renaming to one, even the same one in another case.
 - If a release or a rename has several faults, the refusal is about the old name first (`:not_yours`, and then `:too_early_until`), then the new one, and then the cap.
 - A reclaimed name keeps the time that it was held before, and its next rest ends no earlier than the one that was interrupted. A name that came free starts afresh, even for its last owner.
+- A rest keeps the name that it leads to until it's reclaimed, retired or forgotten, even if that name has been swept. An older registry's held names lose theirs as it's read.
 - Time held belongs to a name, so a rename doesn't carry it to the new one.
 - If you release the name that an old one forwards to, the old one keeps resting but forwards nowhere. It forwards again if you get that name back.
 - Times needn't arrive in order, and the registry keeps no clock, so one wrong time doesn't affect later calls about other owners' names, except as the rule on dates that are too late says.

@@ -49,7 +49,11 @@ An owner is any text that doesn't change, such as an account's id, and may hold 
 
 The first five can fail with a `Refusal`, which is `:taken`, `:already_yours`, `:not_yours`, `:resting_until(time)`, `:too_early_until(time)` (see Wrong dates) or, at the cap, `:no_room_until(time)`.
 
-A registry is a plain value. Save it with `bytes.encode(registry)`, and read it with `bytes.try_decode<Registry>(saved)`. What earlier versions saved still opens, but those with no `close_account` can't read a registry that has a retired name, which a release or a rename at the cap also leaves. If your program ran `stet accept` with a version that had no `held_names`, `stet check` stops until you confirm that `Registry` is now read as `Saved`. The bytes are the same, so run `stet accept` with each `:same` and `=` that its errors suggest, all in one command, and never with `:lost`.
+A registry is a plain value. Save it with `bytes.encode(registry)`, and read it with `bytes.try_decode<Registry>(saved)`. What earlier versions saved still opens, but those with no `close_account` can't read a registry that has a retired name, which a release or a rename at the cap also leaves.
+
+If your program ran `stet accept` with an earlier version, `stet check` may stop until you confirm that `Registry` is now read as `Saved`, or a hold's `Rest` as `Interrupted`. Run `stet accept` with each `:same` and `=` that its errors suggest, all in one command, and never with `:lost`. A server that keeps a registry in Stet's store can't then go back to its earlier release.
+
+A held name keeps no trace of where it once forwarded. Earlier versions saved that, and it's dropped as their bytes are read, so read and save an older registry to erase it. A rest does keep the name that it leads to, so an old name leaves the bytes once its own rest has been swept, and no other rest leads to it. Copies that you saved before, such as backups and a store's log, are yours to erase.
 
 Most calls take constant time. `rename`, `resting_names` and a `release` at the cap visit the owner's rests, `held_names` visits the names that they hold, `close_account` visits both, and `sweep` visits every name. `merge_account` visits the duplicate's names, and sorts the two accounts' rests. An owner's rests include those that have ended and haven't been swept, up to `max_resting` in all, so sweep regularly if that's in the thousands. With a million names, a claim, a rename, a lookup, or closing or merging a one-name account took about a microsecond or less. Closing or merging an account of 500,000 names took about a quarter of a second, and merging two with 250,000 rests each took about a third (test/scale.stet).
 
@@ -186,6 +190,6 @@ The rules are:
 - No call changes a registry's policy, and none panics.
 
 ## What's only tested or checked
-- **Tested:** how typed names are compared, the count that `sweep` returns, that a rename back to a name whose rest is over retires nothing, the text of a refusal, and the policy's defaults. So is saving: that a registry reads back the same, that bytes from earlier versions still do, that the bytes don't contain a closed or merged id, and that bytes which break the cap or the longest rest are refused.
-- **Tested against a model** that replays a log (tests/model.tests): what the calls return, and every name's status and owner's lists after each one. Its histories have generated policies, closings, merges, times that go back or are far off, and restarts from saved bytes.
+- **Tested:** how typed names are compared, the count that `sweep` returns, that a rename back to a name whose rest is over retires nothing, the text of a refusal, and the policy's defaults. So is saving: that a registry reads back the same, that bytes from earlier versions still do, that the bytes don't contain a closed or merged id, or where a held name once forwarded, and that bytes which break the cap or the longest rest are refused.
+- **Tested against a model** that replays a log (tests/model.tests): what the calls return, every name's status and owner's lists after each one, and which names are in the saved bytes. Its histories have generated policies, closings, merges, times that go back or are far off, and restarts from saved bytes.
 - **Checked at run time:** a Policy is checked when it's made, and an invalid one panics. Saved bytes are checked as they're read, against the cap, the longest rest, the list of each owner's rests and the owner of a rest that was reclaimed. That isn't a checksum, so damage that leaves a valid registry isn't noticed.

@@ -53,8 +53,15 @@ data Hold {
   since: Moment,
   // The rest that the owner reclaimed the name from. Without it, reclaiming a well-used name and
   // releasing it again would leave it with the shortest rest.
-  interrupted: Rest?,
+  interrupted: Interrupted?,
 }
+
+// What a hold keeps of a rest, which is all but where it led. Earlier versions saved that too, and
+// it's dropped as it's read. They need `last_owner` and `since` to read what this one saves.
+data Interrupted { last_owner: Text, since: Moment, until: Moment, held_for: Duration }
+  where held_for >= 0s
+
+pub Interrupted is Bytes { removed = ["successor"] }
 
 data Rest {
   last_owner: Text,
@@ -679,8 +686,8 @@ fn Registry.start_hold(edit self, owner: Str, name: Name, now: Moment) {
     @has_room(owner)
   }
 
-  interrupted: Rest? = if @entries.get(name) is some(:released(rest)) and now < rest.until {
-    rest
+  interrupted: Interrupted? = if @entries.get(name) is some(:released(rest)) and now < rest.until {
+    Interrupted { last_owner: owner, since: rest.since, until: rest.until, held_for: rest.held_for }
   } else {
     none
   }
@@ -1379,8 +1386,8 @@ spec fn redirected(entry: Entry?, owner: Str, from: Name, to: Name) -> Entry? {
 spec fn with_owner(entry: Entry?, owner: Str) -> Entry? {
   match entry {
     some(:held(hold)) => {
-      interrupted: Rest? = if hold.interrupted is some(rest) {
-        Rest { ..rest, last_owner: owner }
+      interrupted: Interrupted? = if hold.interrupted is some(rest) {
+        Interrupted { ..rest, last_owner: owner }
       } else {
         none
       }
