@@ -24,6 +24,7 @@
 
 ## Other rules
 - The lengths of rests and the cap are in a Policy, whose defaults are in README.md.
+- If a policy's settings break several conditions, `Policy.checked` reports just one. It refuses a share above 2^56, since a Policy can't hold one.
 - A lookup keeps a name resting for the quiet period after it, up to the longest rest. So a burst of lookups counts as one, and one early in a long rest changes nothing.
 - A name is free from the very moment that its rest ends, and stops forwarding then. A lookup after that doesn't revive it.
 - A release beyond the cap is refused, as a rename is. The cap never refuses a closing, so that's how an owner leaves with many names.

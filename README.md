@@ -160,10 +160,27 @@ Pass one when you make the registry, as in `Registry.new(Policy { max_resting: 2
 | `longest_rest` | 180 days | but never beyond this long after its release. |
 | `max_resting` | 5 | How many names one owner may have resting. |
 
-So a name that was held for 100 days rests for 17, or for 24 if it's looked up 10 days into its rest. The shortest rest has to be positive, the three rests have to be in order, the quiet period can't be negative, and the cap has to be at least 1.
+So a name that was held for 100 days rests for 17, or for 24 if it's looked up 10 days into its rest. The shortest rest has to be positive, the three rests have to be in order, the share has to be from 0 to 2^56, the quiet period can't be negative, and the cap has to be at least 1.
+
+`Policy { … }` panics if it's invalid, so make one that comes from a setting with `Policy.checked`. That has the same settings and defaults, and fails with an `InvalidPolicy` that you can show.
+
+```stet
+import names/cooling { Policy, Registry }
+
+fn main() {
+  days = 60
+  policy = Policy.checked(longest_rest: 24h * days) catch invalid {
+    Console.print("{invalid}")
+    return
+  }
+
+  _ = Registry.new(policy)
+}
+```
+That prints `the longest earned rest (longest_earned_rest) can't exceed the longest rest (longest_rest)`.
 
 ## What's proved
-These hold for every policy, and for times in any order. The claims are on each call in cooling.stet, and those about several calls are in proved.stet. They're written in terms of `status` and the definitions at the end of cooling.stet, so read those as part of them.
+These hold for every policy, and for times in any order. The claims are on each call in cooling.stet and policy.stet, and those about several calls are in proved.stet. They're written in terms of `status` and the definitions at the end of cooling.stet, so read those as part of them.
 
 **The proofs take the owners and dates that you pass as true.** A release that's dated too early starts its rest too early (see Wrong dates). A call that's dated after a rest's end treats that rest as over, even if the date is wrong. With such a date, these calls can end or retire a rest, so they're exceptions to the rules below:
 - A sweep forgets it, and anyone who claims that name, or renames to it, gets the name.
@@ -187,9 +204,10 @@ The rules are:
 - **Other names.** A claim, a release or a rename leaves the names that it wasn't given alone, apart from that forwarding, and from retiring one of the caller's ended rests to make room. So whatever its date, giving up one name never lets a stranger have another sooner. No call but a sweep makes a resting or retired name free any sooner.
 - **Refusals.** A refused call changes nothing, and gives the refusal that fits. The time in one is exactly when the name comes free, the owner has room or the date is no longer too early, if nothing else happens.
 - A sweep forgets just the rests that have ended by its time, and changes no name's status from then on.
+- **Settings.** `Policy.checked` refuses exactly the invalid settings, with a condition that they break, and otherwise returns a policy with just those settings.
 - No call changes a registry's policy, and none panics.
 
 ## What's only tested or checked
-- **Tested:** how typed names are compared, the count that `sweep` returns, that a rename back to a name whose rest is over retires nothing, the text of a refusal, and the policy's defaults. So is saving: that a registry reads back the same, that bytes from earlier versions still do, that the bytes don't contain a closed or merged id, or where a held name once forwarded, and that bytes which break the cap or the longest rest are refused.
+- **Tested:** how typed names are compared, the count that `sweep` returns, that a rename back to a name whose rest is over retires nothing, the text of a refusal or of an `InvalidPolicy`, and the policy's defaults. So is saving: that a registry reads back the same, that bytes from earlier versions still do, that the bytes don't contain a closed or merged id, or where a held name once forwarded, and that bytes which break the cap or the longest rest are refused.
 - **Tested against a model** that replays a log (tests/model.tests): what the calls return, every name's status and owner's lists after each one, and which names are in the saved bytes. Its histories have generated policies, closings, merges, times that go back or are far off, and restarts from saved bytes.
-- **Checked at run time:** a Policy is checked when it's made, and an invalid one panics. Saved bytes are checked as they're read, against the cap, the longest rest, the list of each owner's rests and the owner of a rest that was reclaimed. That isn't a checksum, so damage that leaves a valid registry isn't noticed.
+- **Checked at run time:** a Policy that's written as `Policy { … }` is checked when it's made, and an invalid one panics. Saved bytes are checked as they're read, against the cap, the longest rest, the list of each owner's rests and the owner of a rest that was reclaimed. That isn't a checksum, so damage that leaves a valid registry isn't noticed.

@@ -12,6 +12,7 @@ import ./policy as policies
 
 pub type Name = names.Name
 pub type Policy = policies.Policy
+pub type InvalidPolicy = policies.InvalidPolicy
 
 // An owner is any text that stays the same when they rename, such as an account's id.
 pub data Holding { owner: Text, since: Moment }

@@ -609,6 +609,20 @@ pub fn merge_then_anyone_acts(
   latest
 }
 
+// Settings that make a valid policy are never refused.
+pub fn check_settings_of(policy: Policy) -> Policy {
+  claim succeeds and result == policy
+
+  Policy.checked(
+    shortest_rest: policy.shortest_rest,
+    earned_percent: policy.earned_percent,
+    longest_earned_rest: policy.longest_earned_rest,
+    quiet_period: policy.quiet_period,
+    longest_rest: policy.longest_rest,
+    max_resting: policy.max_resting,
+  )
+}
+
 pub proof fn a_retired_name_never_forwards(registry: Registry, name: Name, now: Moment) {
   claim if registry.is_retired(name) {
     registry.status(name, now) is :retired(_) | :free
