@@ -55,7 +55,18 @@ If your program ran `stet accept` with an earlier version, `stet check` may stop
 
 A held name keeps no trace of where it once forwarded. Earlier versions saved that, and it's dropped as their bytes are read, so read and save an older registry to erase it. A rest does keep the name that it leads to, so an old name leaves the bytes once its own rest has been swept, and no other rest leads to it. Copies that you saved before, such as backups and a store's log, are yours to erase.
 
-Most calls take constant time. `rename`, `resting_names` and a `release` at the cap visit the owner's rests, `held_names` visits the names that they hold, `close_account` visits both, and `sweep` visits every name. `merge_account` visits the duplicate's names, and sorts the two accounts' rests. An owner's rests include those that have ended and haven't been swept, up to `max_resting` in all, so sweep regularly if that's in the thousands. With a million names, a claim, a rename, a lookup, or closing or merging a one-name account took about a microsecond or less. Closing or merging an account of 500,000 names took about a quarter of a second, and merging two with 250,000 rests each took about a third (test/scale.stet).
+Most calls take constant time. `rename`, `resting_names` and a `release` at the cap visit the owner's rests, `held_names` visits the names that they hold, `close_account` visits both, and `sweep` visits every name. `merge_account` visits the duplicate's names, and sorts the two accounts' rests. An owner's rests include those that have ended and haven't been swept, up to `max_resting` in all, so sweep regularly if that's in the thousands. With a million names in memory, a claim, a rename, a lookup, or closing or merging a one-name account took about a microsecond or less. Closing or merging an account of 500,000 names took about a quarter of a second, and merging two with 250,000 rests each took about a third (test/scale.stet). None of those times includes saving.
+
+## The cost of saving
+**Each save writes the whole registry,** however little has changed. So if you save after every call, as a server does when a registry is a field of its stored state, each call takes time in proportion to all of the names.
+
+| Names | Saved size | `bytes.encode` | `bytes.try_decode` | One claim in a server's store | One `look_up` there |
+|-|-|-|-|-|-|
+| 10,000 | 0.4 MB | 0.1 ms | 2 ms | 10 to 15 ms | 1 ms |
+| 100,000 | 4 MB | 2 ms | 35 ms | 100 to 200 ms | 17 ms |
+| 1,000,000 | 45 MB | 40 ms | 700 ms | Not measured | Not measured |
+
+test/scale.stet times the encoding and decoding, which leave out the disk. The last two columns are whole requests to a server on Stet's store, and those lookups changed nothing. Beyond about 200,000 names, changes there began to exceed a request's default limits on CPU time and memory, and were refused. For a registry that large, keep it in memory, save a log of your calls with their dates, and save the whole of it only now and then.
 
 ## Closing an account
 `close_account` gives up all of an owner's names at once, whatever the cap.

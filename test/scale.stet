@@ -60,6 +60,38 @@ fn many_owners() {
   })
 }
 
+// Each save writes the whole registry, however little has changed.
+fn saves() {
+  var registry = Registry.new(), size = 0
+  for wanted in [10_000, 100_000, 1_000_000] {
+    for n in size..wanted { registry.claim("user-{n}", name("name", n), on(20_000)) }
+    size = wanted
+
+    var saved = List<u8>()
+    timed("saving {size} names 10 times", () => {
+      for _ in 0..10 { saved = bytes.encode(registry) }
+      true
+    })
+
+    timed("reading those {saved.size} bytes", () => bytes.try_decode<Registry>(saved) is not none)
+  }
+}
+
+// At the cap, each rename retires a rest, and only a sweep forgets those.
+fn renames_at_the_cap() {
+  var registry = Registry.new(Policy { max_resting: 1 })
+  registry.claim("ann", name("n", 0), on(0))
+  timed("{large_account} renames at the cap", () => {
+    for n in 0..large_account {
+      _ = registry.rename("ann", name("n", n), name("n", n + 1), on(n * 10))
+    }
+
+    true
+  })
+
+  timed("sweeping those rests", () => registry.sweep(on(large_account * 10)) == large_account)
+}
+
 // An owner's calls are no slower for all the other names that they hold.
 fn one_large_account() {
   var registry = Registry.new()
@@ -141,6 +173,8 @@ fn two_full_accounts() {
 
 fn main() {
   many_owners()
+  saves()
+  renames_at_the_cap()
   one_large_account()
   one_long_chain()
   many_merges()
