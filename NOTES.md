@@ -1,7 +1,6 @@
 # Notes
 
 ## Open questions about the spec
-- Should a merge be able to leave an account over the cap? The ticket doesn't mention the cap, and two accounts can have more resting names between them than one may. For now the cap (rule 6) wins: that merge is refused whole with `:no_room_until`, and the first date at which their rests fit. Lookups can put that off for as long as the longest rest.
 - Should a merge be too early if it's dated before one of the duplicate's holds began? The ticket on stale requests names only releases, renames and closings, so for now it isn't. A repeated merge therefore moves any name that the duplicate's id has claimed since. That keeps rule 14 only so long as one person owns both ids.
 
 ## Rules that must always hold
@@ -10,7 +9,7 @@
 3. A name that I held for longer never earns a shorter rest, and nothing that others do cuts its rest short.
 4. No rest ends later than the longest rest after its release's date, however often the name is looked up. For a name that was held when its account was closed, that's the closing's date.
 5. My old name forwards to the name that I have now, through all my later renames, until I close my account. It never leads to someone else's name, or round in a loop.
-6. No owner has more resting names than the cap. Retired names count toward nobody's.
+6. No owner has more resting names than the cap, even after a merge. Retired names count toward nobody's.
 7. A request that's refused changes nothing.
 8. When I give up a name, whatever the date on that call, it starts a rest that lasts until at least the shortest rest after I took it, and no less than the rest that I reclaimed it from.
 9. A call whose dates are in order is never too early.
@@ -45,7 +44,7 @@
 - After a closing, the id is like one that was never seen, and isn't saved as an owner. A retired name keeps neither where it led nor how long it was held.
 - A merge is the owner's own act, so in the rules above, both accounts' names are theirs. It gives up no name, starts no rest and is never too early.
 - A merge moves each of the duplicate's holds and rests to the other account, with its dates, its time held and where it led. The duplicate's id is then like one that was never seen, and isn't saved as an owner.
-- A merge is refused only if more names are resting for the two accounts at its date than the cap allows. Merging an account into itself, or one that has nothing, changes nothing and is never refused.
+- A merge is refused only if more names are resting for the two accounts at its date than the cap allows. The refusal gives the first date at which their rests fit, and lookups can put that off for as long as the longest rest. Merging an account into itself, or one that has nothing, changes nothing and is never refused.
 - Rests that are over by a merge's date move too, and stay over. If they don't all fit under the cap, it retires as many as it has to, of either account, starting with the first that was due to end. So a merge that's dated too late frees no name early, but the owner can't reclaim those names, and they don't forward.
 - After a merge, an old name of either account forwards whenever the merged account holds the name that it led to. It doesn't follow a rename that the other account made before the merge.
 - Listing an owner's names and closing their account take time in proportion to that owner's names alone, and a merge to the two accounts' names at most.
