@@ -45,7 +45,7 @@ An owner is any text that doesn't change, such as an account's id, and may hold 
 | `held_names(owner)` | Lists the names that an owner holds. |
 | `resting_names(owner, now)` | Lists the names that are resting for an owner. |
 | `claim_refusal(owner, name, now)` | Says why a claim would be refused, without making it. |
-| `sweep(now)` | Forgets the rests that have ended, so that their memory can be reused. Names come free without it, but nothing else forgets one. |
+| `sweep(now)` | Forgets the rests that have ended, so that their memory can be reused. Names come free without it, but each stays in memory until it's swept or taken. |
 
 The first five can fail with a `Refusal`, which is `:taken`, `:already_yours`, `:not_yours`, `:resting_until(time)`, `:too_early_until(time)` (see Wrong dates) or, at the cap, `:no_room_until(time)`.
 
@@ -141,19 +141,19 @@ A closing is refused whole if it's too early for any name that the owner holds, 
 
 - An owner whose claim is dated far in the future keeps the name until that date. One who reclaims a name whose release was dated far in the future keeps it until that date is near. Until then, their account can't be closed.
 - An early date that this rule doesn't catch still starts a rest early, so the name may be free at once. If Ann claims a name on day 0, and her release on day 1000 is dated day 10, its rest ends on day 18.
-- A claim or a rename that's dated too late can take a name whose rest isn't over, and such a sweep can end any rest early.
+- A claim or a rename that's dated too late can take a name whose rest isn't over. A sweep that's dated too late can end any rest early.
 - A release or a rename that's dated too late frees none of the owner's other names early. But at the cap, it retires the rest that was first due to end, where the right date might have been refused. That name keeps its end, but can't be reclaimed and doesn't forward.
 - A closing that's dated too late cuts no rest short, but the names that were held stay retired until after that date, and that can't be undone.
 - A merge that's dated too late frees no name early either. But if the two accounts' rests don't all fit under the cap, it retires the first that were due to end, where the right date might have been refused. Those names keep their ends, but can't be reclaimed and don't forward.
 
 ## Repeated requests
 Date a request once, when it's made, and keep that date if it's delivered again. These repeats are then refused as too early:
-- A release or a rename, if the owner has since taken the name again with a later date.
+- A release or a rename, if the owner has since taken its old name again with a later date.
 - A closing, if the id holds any name that it took with a later date.
 
-**Dates can't reveal every repeat, so you have to drop the others,** such as by remembering the ids of the requests that you've carried out. Each of these goes through:
+**Dates can't reveal every repeat, so you have to drop the others,** such as by remembering the ids of the requests that you've carried out. Each of these can go through:
 - A release, a rename or a closing whose date is the very moment at which the name was taken again.
-- A claim of a name that has since been given up. It takes the name back with its old date, so a repeat of the release then goes through too. A rename can take back its new name in the same way, if the owner holds the old one with no later date.
+- A claim of a name that has since been given up. It takes the name back with its old date, so a repeat of the release can then go through too.
 - A closing, if the names that the id has taken since are only resting. It retires them.
 - A merge. It moves any names that the duplicate's id has taken since.
 - A request that was refused the first time, if the reason has gone.
