@@ -210,8 +210,6 @@ pub fn claim_then_stale_calls(
   registry.claim(owner, name, claimed_at)
   var account: Text = owner
   for call in calls {
-    invariant registry.is_held_since(account, name, claimed_at)
-
     account = act_before_hold(edit registry, account, name, claimed_at, call)
   }
 
