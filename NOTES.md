@@ -1,9 +1,5 @@
 # Notes
 
-## Open questions about the spec
-- Should a merge be too early if it's dated before one of the duplicate's holds began? The ticket on stale requests names only releases, renames and closings, so for now it isn't. A repeated merge therefore moves any name that the duplicate's id has claimed since. That keeps rule 14 only so long as one person owns both ids.
-- Should a closing be too early if it's dated before one of the owner's rests began? The ticket speaks only of holds, so for now it isn't. A repeated closing therefore retires a name that the id has since claimed and released, which can then no longer be reclaimed.
-
 ## Rules that must always hold
 1. A name has at most one owner, and nobody but that owner can make them lose it.
 2. While a name rests, only its last owner can take it, and nobody can if it's retired. Once the rest is over, anyone can.
