@@ -1132,3 +1132,83 @@ test "an older registry loses that trace once it's read and saved again, and not
     bytes.try_decode<Service>(concat([[0x81, 0x61, 0xeb], saved])) else panic("it reads back")
   expect not bytes.encode(service).contains("realname")
 }
+
+test "lookups of a name while it's held earn it no longer rest" {
+  var registry = Registry.new()
+  registry.claim("ann", oak, on(0))
+  for days in [30, 60, 90] {
+    expect registry.look_up(oak, on(days)) == held_since("ann", 0)
+  }
+
+  expect registry.release("ann", oak, on(100)) == on(117)
+  registry.claim("bob", oak, on(117))
+}
+
+test "a query doesn't count as a lookup" {
+  var registry = Registry.new()
+  registry.claim("ann", oak, on(0))
+  _ = registry.rename("ann", oak, elm, on(100))
+  expect registry.claim_refusal("ann", oak, on(116)) is none
+  expect registry.claim_refusal("bob", oak, on(116)) == :resting_until(on(117))
+  expect registry.claim_refusal("ann", elm, on(116)) == :already_yours
+  expect registry.claim_refusal("bob", elm, on(116)) == :taken
+  expect registry.status(oak, on(116)) == resting_for_ann(117, elm)
+  expect registry.forwards_to(oak, on(116)) == elm and registry.free_at(oak, on(116)) == on(117)
+  registry.claim("bob", oak, on(117))
+}
+
+test "with no quiet period, a lookup extends nothing" {
+  var registry = Registry.new(Policy { quiet_period: 0s })
+  registry.claim("ann", oak, on(0))
+  _ = registry.release("ann", oak, on(100))
+  expect registry.look_up(oak, on(117) - 1us) == resting_for_ann(117)
+  registry.claim("bob", oak, on(117))
+}
+
+test "going back at the cap to a name whose rest is over retires nothing, and it starts afresh" {
+  var registry = renamed_twice()
+  expect registry.rename("ann", ash, oak, on(120)) == on(129)
+  expect registry.status(elm, on(101)) == resting_for_ann(107, oak)
+  expect registry.release("ann", oak, on(120)) == on(127)
+}
+
+test "a rest keeps the name that it leads to after that's swept, and forwards once it's claimed" {
+  var registry = Registry.new()
+  registry.claim("ann", oak, on(0))
+  _ = registry.rename("ann", oak, elm, on(500))
+  _ = registry.release("ann", elm, on(500))
+  expect registry.sweep(on(510)) == 1
+  expect registry.forwards_to(oak, on(510)) is none and bytes.encode(registry).contains("elm")
+
+  registry.claim("ann", elm, on(520))
+  expect registry.forwards_to(oak, on(520)) == elm
+}
+
+test "a merge into an id that was merged away succeeds, and strands the names until it's merged" {
+  var registry = Registry.new()
+  for (owner, name) in [("ann", elm), ("ann-2", oak), ("ann-3", fir)] {
+    registry.claim(owner, name, on(0))
+  }
+
+  registry.merge_account("ann-2", "ann", on(10))
+  registry.merge_account("ann-3", "ann-2", on(10))
+  expect registry.held_names("ann-2") == [fir]
+  expect registry.release("ann", fir, on(10)) fails :not_yours
+
+  registry.merge_account("ann-2", "ann", on(20))
+  expect registry.release("ann", fir, on(100)) == on(117)
+}
+
+test "a sweep that's dated too late ends a rest early" {
+  var registry = with_oak_resting()
+  expect registry.sweep(on(1000)) == 1
+  registry.claim("bob", oak, on(101))
+}
+
+test "a typed name is the same name to every call, whatever its case" {
+  var registry = Registry.new()
+  registry.claim("ann", Name.typed("Oak"), on(0))
+  expect registry.rename("ann", Name.typed("oak"), Name.typed("OAK"), on(100)) fails :already_yours
+  expect registry.release("ann", Name.typed("OAK"), on(100)) == on(117)
+  expect registry.claim("bob", Name.typed("oAk"), on(101)) fails :resting_until(on(117))
+}
