@@ -9,12 +9,85 @@ const oak = Name.exact("oak")
 const elm = Name.exact("elm")
 const ash = Name.exact("ash")
 const fir = Name.exact("fir")
+const yew = Name.exact("yew")
+
+fn held_since(owner: Str, days: Int) -> Status { :held(Holding { owner, since: on(days) }) }
+
+fn resting_for_ann(days: Int, forwards_to: Name? = none) -> Status {
+  :resting(Resting { last_owner: "ann", until: on(days), forwards_to })
+}
+
+fn retired_until(days: Int) -> Status { :retired(Retired { until: on(days) }) }
+
+// What a closing returns, given each name with the day on which it comes free.
+fn ends(pairs: [(Name, Int)]) -> Map<Name, Moment> { Map.of(pairs, pair => (pair.0, on(pair.1))) }
+
+// Releases a name of Ann's, or renames it to `successor`.
+fn give_up(edit registry: Registry, name: Name, successor: Name?, now: Moment) -> Moment {
+  if successor is some(to) {
+    registry.rename("ann", name, to, now)
+  } else {
+    registry.release("ann", name, now)
+  }
+}
+
+fn with_oak_claimed_on_day_1000() -> Registry {
+  var registry = Registry.new()
+  registry.claim("ann", oak, on(1000))
+  registry
+}
 
 // Ann has held oak for 100 days, so it rests for 17.
 fn with_oak_resting() -> Registry {
   var registry = Registry.new()
   registry.claim("ann", oak, on(0))
   expect registry.release("ann", oak, on(100)) == on(117)
+  registry
+}
+
+// Ann has gone from oak, which rests until day 117, to elm, which rests until day 107, to ash.
+fn renamed_twice() -> Registry {
+  var registry = Registry.new(Policy { max_resting: 2 })
+  registry.claim("ann", oak, on(0))
+  expect registry.rename("ann", oak, elm, on(100)) == on(117)
+  expect registry.rename("ann", elm, ash, on(100)) == on(107)
+  registry
+}
+
+// A reclaimed name, a rest that a lookup has extended and forwarding are all in here.
+fn with_some_of_everything() -> Registry {
+  var registry = renamed_twice()
+  _ = registry.look_up(oak, on(106))
+  registry.claim("ann", elm, on(106))
+  registry.claim("bob", fir, on(106))
+  registry
+}
+
+// Ann holds ash, and is at her cap, with oak resting until day 117 and elm until day 108.
+fn at_the_cap() -> Registry {
+  var registry = Registry.new(Policy { max_resting: 2 })
+  registry.claim("ann", oak, on(0))
+  registry.claim("ann", ash, on(0))
+  _ = registry.release("ann", oak, on(100))
+  registry.claim("ann", elm, on(101))
+  _ = registry.release("ann", elm, on(101))
+  registry
+}
+
+// Ann has a cap of 1 and holds elm. Oak rests for her until day 7, and ash for Bob.
+fn with_no_room() -> Registry {
+  var registry = Registry.new(Policy { max_resting: 1 })
+  for name in [oak, elm] { registry.claim("ann", name, on(0)) }
+  registry.claim("bob", ash, on(0))
+  _ = registry.release("ann", oak, on(0))
+  _ = registry.release("bob", ash, on(0))
+  registry
+}
+
+// Ann's second account has held oak since day 0.
+fn with_a_duplicate() -> Registry {
+  var registry = Registry.new()
+  registry.claim("ann-2", oak, on(0))
   registry
 }
 
@@ -103,17 +176,6 @@ test "a refusal can be shown to the owner" {
     == "that date is too early to give up the name, which you can do from 1970-01-02T00:00:00.000Z"
 }
 
-// Ann holds ash, and is at her cap, with oak resting until day 117 and elm until day 108.
-fn at_the_cap() -> Registry {
-  var registry = Registry.new(Policy { max_resting: 2 })
-  registry.claim("ann", oak, on(0))
-  registry.claim("ann", ash, on(0))
-  _ = registry.release("ann", oak, on(100))
-  registry.claim("ann", elm, on(101))
-  _ = registry.release("ann", elm, on(101))
-  registry
-}
-
 test "a release beyond the cap is refused until the first rest ends" {
   var registry = at_the_cap()
   expect Set.of(registry.resting_names("ann", on(102))) == Set.of([oak, elm])
@@ -137,15 +199,6 @@ test "each owner has a cap of their own" {
   _ = registry.release("bob", elm, on(108))
   expect registry.resting_names("bob", on(108)) == [elm]
   expect registry.resting_names("ann", on(108)) == [oak]
-}
-
-// Ann has gone from oak, which rests until day 117, to elm, which rests until day 107, to ash.
-fn renamed_twice() -> Registry {
-  var registry = Registry.new(Policy { max_resting: 2 })
-  registry.claim("ann", oak, on(0))
-  expect registry.rename("ann", oak, elm, on(100)) == on(117)
-  expect registry.rename("ann", elm, ash, on(100)) == on(107)
-  registry
 }
 
 test "forwarding follows later renames, and outlasts the names in between" {
@@ -374,16 +427,6 @@ test "two rests that end together make room for two more" {
   for name in [ash, fir] { _ = registry.release("ann", name, on(7)) }
 }
 
-// Ann has a cap of 1 and holds elm. Oak rests for her until day 7, and ash for Bob.
-fn with_no_room() -> Registry {
-  var registry = Registry.new(Policy { max_resting: 1 })
-  for name in [oak, elm] { registry.claim("ann", name, on(0)) }
-  registry.claim("bob", ash, on(0))
-  _ = registry.release("ann", oak, on(0))
-  _ = registry.release("bob", ash, on(0))
-  registry
-}
-
 // Keeping oak would put Ann over the cap on day 2.
 test "a release or a rename that's dated too late retires a rest of the owner's to make room" {
   var registry = with_no_room()
@@ -427,15 +470,6 @@ test "a claim that's dated too late takes a resting name, and frees no other" {
   var registry = with_no_room()
   registry.claim("cy", oak, on(1000))
   expect registry.holder(oak) == "cy" and registry.free_at(ash, on(2)) == on(7)
-}
-
-// A reclaimed name, a rest that a lookup has extended and forwarding are all in here.
-fn with_some_of_everything() -> Registry {
-  var registry = renamed_twice()
-  _ = registry.look_up(oak, on(106))
-  registry.claim("ann", elm, on(106))
-  registry.claim("bob", fir, on(106))
-  registry
 }
 
 // Users have bytes like these on disk, so don't write them again to get this test to pass.
@@ -524,15 +558,6 @@ test "lookups can keep an owner at the cap for the longest rest" {
   _ = registry.rename("ann", elm, fir, on(180))
 }
 
-// Releases a name of Ann's, or renames it to `successor`.
-fn give_up(edit registry: Registry, name: Name, successor: Name?, now: Moment) -> Moment {
-  if successor is some(to) {
-    registry.rename("ann", name, to, now)
-  } else {
-    registry.release("ann", name, now)
-  }
-}
-
 test "a clock that has been reset doesn't hand a name to a stranger" {
   var registry = Registry.new()
   registry.claim("ann", oak, on(1000))
@@ -547,12 +572,6 @@ test "a clock that has been reset doesn't cut short the rest that a name was rec
   registry.claim("ann", oak, on(5))
   _ = give_up(edit registry, oak, each(none, some(elm)), on(5)) catch _ {}
   expect registry.claim_refusal("bob", oak, on(1001)) is not none
-}
-
-fn with_oak_claimed_on_day_1000() -> Registry {
-  var registry = Registry.new()
-  registry.claim("ann", oak, on(1000))
-  registry
 }
 
 test "a release that's dated too early is refused, and the hold carries on" {
@@ -644,9 +663,6 @@ test "an early date that isn't refused still starts a rest early" {
   expect registry.release("ann", oak, on(10)) == on(18)
   registry.claim("bob", oak, on(1000))
 }
-
-fn ends(pairs: [(Name, Int)]) -> Map<Name, Moment> { Map.of(pairs, pair => (pair.0, on(pair.1))) }
-fn retired_until(days: Int) -> Status { :retired(Retired { until: on(days) }) }
 
 test "a closing retires all of an owner's names at once" {
   var registry = Registry.new()
@@ -826,19 +842,6 @@ test "saved bytes in which a hold keeps someone else's id aren't read" {
   expect bytes.try_decode<Registry>(saved) is none
 }
 
-fn held_since(owner: Str, days: Int) -> Status { :held(Holding { owner, since: on(days) }) }
-
-fn resting_for_ann(days: Int, forwards_to: Name? = none) -> Status {
-  :resting(Resting { last_owner: "ann", until: on(days), forwards_to })
-}
-
-// Ann's second account has held oak since day 0.
-fn with_a_duplicate() -> Registry {
-  var registry = Registry.new()
-  registry.claim("ann-2", oak, on(0))
-  registry
-}
-
 test "a merged name keeps the date that it's been held since, and the rest that it's due" {
   var registry = with_a_duplicate()
   registry.claim("ann", elm, on(50))
@@ -960,8 +963,6 @@ test "an account in an old saved registry can be merged" {
   expect registry.status(oak, on(110)) == resting_for_ann(117, elm)
   expect not bytes.encode(registry).contains("user-4711")
 }
-
-const yew = Name.exact("yew")
 
 // The cap is 2. Ann has oak resting until day 10 and elm until day 8, and her second account has
 // ash resting until day 7 and fir until day 9, and holds yew.
