@@ -191,7 +191,7 @@ fn main() {
 That prints `the longest earned rest (longest_earned_rest) can't exceed the longest rest (longest_rest)`.
 
 ## What's proved
-These hold for every policy, and for times in any order. The claims are on each call in cooling.stet and policy.stet, and those about several calls are in proved.stet. They're written in terms of `status` and the definitions at the end of cooling.stet, so read those as part of them.
+These hold for every policy, and for times in any order. The claims are on each call in cooling.stet and policy.stet, and those about several calls are in proved.stet. They're written in terms of `status` and the definitions in registry/definitions.stet, so read those as part of them.
 
 **The proofs take the owners and dates that you pass as true.** A release that's dated too early starts its rest too early (see Wrong dates). A call that's dated after a rest's end treats that rest as over, even if the date is wrong. With such a date, these calls can end or retire a rest, so they're exceptions to the rules below:
 - A sweep forgets it, and anyone who claims that name, or renames to it, gets the name.
