@@ -10,6 +10,8 @@ import bytes { Bytes }
 import ./name as names
 import ./policy as policies
 
+part registry/entries
+part registry/saving
 part registry/definitions
 
 pub type Name = names.Name
@@ -50,36 +52,6 @@ pub Refusal is Shown {
     }
   }
 }
-
-data Hold {
-  owner: Text,
-  since: Moment,
-  // The rest that the owner reclaimed the name from. Without it, reclaiming a well-used name and
-  // releasing it again would leave it with the shortest rest.
-  interrupted: Interrupted?,
-}
-
-// What a hold keeps of a rest, which is all but where it led. Earlier versions saved that too, and
-// it's dropped as it's read. They need `last_owner` and `since` to read what this one saves.
-data Interrupted { last_owner: Text, since: Moment, until: Moment, held_for: Duration }
-  where held_for >= 0s
-
-pub Interrupted is Bytes { removed = ["successor"] }
-
-data Rest {
-  last_owner: Text,
-  since: Moment,
-  until: Moment,
-  held_for: Duration,
-  // What the name was renamed to. Each later rename updates this, so there's no chain to follow.
-  successor: Name?,
-} where held_for >= 0s
-
-// All that's kept of a rest once its owner has closed their account, or has needed its room.
-data Retirement { since: Moment, until: Moment }
-
-// A rest stays here after it has ended, until it's replaced or swept.
-type Entry = held(Hold) | released(Rest) | retired(Retirement)
 
 pub type Registry {
   pub readonly policy: Policy,
@@ -136,67 +108,6 @@ pub type Registry {
   claim every pub method except [release, rename, close_account, merge_account] {
     every name: Name { (old self).is_retired(name) or not @is_retired(name) }
   }
-
-// Rests outlast processes, so a registry can be saved.
-pub Registry is Bytes
-
-// That leaves out `held_by`, which is worked out again as it's read. So bytes from before there was
-// one need no upgrade, even inside a caller's own type, which may not record versions.
-pub Registry is StandIn {
-  fn stand_in(self) -> Saved {
-    Saved { policy: @policy, entries: @entries, released_by: @released_by }
-  }
-
-  fn from_stand_in(take saved: Saved) -> Registry? {
-    Saved { policy, entries, released_by } = take saved
-    held_by = holds_by_owner(entries)
-    Registry { policy, entries, released_by, held_by }
-  }
-}
-
-// Reading one tests these claims, which are Registry's own about the same fields.
-type Saved { policy: Policy, entries: Map<Name, Entry>, released_by: Map<Text, Set<Name>> }
-  claim every name, entry in @entries {
-    if entry is :released(rest) {
-      @released_by.get(rest.last_owner) is some(released) and released.has(name)
-    }
-  }
-  claim every owner, released in @released_by {
-    every name in released {
-      @entries.get(name) is some(:released(rest)) and rest.last_owner == owner
-    }
-  }
-  claim every _, released in @released_by { released.size <= @policy.max_resting }
-  claim every _, entry in @entries {
-    if entry is :released(rest) { rest.until <= rest.since + @policy.longest_rest }
-  }
-  claim every _, entry in @entries {
-    if entry is :retired(rest) { rest.until <= rest.since + @policy.longest_rest }
-  }
-  claim every _, entry in @entries {
-    if entry is :held(hold) and hold.interrupted is some(rest) { rest.last_owner == hold.owner }
-  }
-
-pub Saved is Bytes
-
-fn holds_by_owner(entries: Map<Name, Entry>) -> Map<Text, Set<Name>> {
-  claim every name, entry in entries {
-    if entry is :held(hold) { result.get(hold.owner) is some(held) and held.has(name) }
-  }
-
-  claim every owner, held in result {
-    every name in held {
-      entries.get(name) is some(:held(hold)) and hold.owner == owner
-    }
-  }
-
-  var held_by = Map<Text, Set<Name>>()
-  for name, entry in entries {
-    if entry is :held(hold) { held_by.get_or_insert(hold.owner, Set()).add(name) }
-  }
-
-  held_by
-}
 
 pub fn Registry.new(policy: Policy = Policy {}) -> Registry {
   claim result.policy == policy
@@ -722,17 +633,6 @@ fn Registry.start_rest(edit self, name: Name, take successor: Name?, now: Moment
   rest.until
 }
 
-// Returns what's left of an entry if its owner closes their account now.
-fn Entry.retirement(self, policy: Policy, now: Moment) -> Retirement {
-  proved require if self is :held(hold) { hold.since <= now }
-
-  match self {
-    :held(hold) => Retirement { since: now, until: hold.rest_end(policy, now) }
-    :released(rest) => Retirement { since: rest.since, until: rest.until }
-    :retired(retirement) => retirement
-  }
-}
-
 // Returns the first date on which a hold may end. A request from before it began can't be about it.
 fn Hold.earliest_end(self, policy: Policy) -> Moment {
   earlier = @interrupted else return @since
@@ -740,26 +640,6 @@ fn Hold.earliest_end(self, policy: Policy) -> Moment {
   // A rest has to end within the longest rest of its date, and cutting the interrupted one down to
   // that could leave it over already.
   max(@since, earlier.until - policy.longest_rest)
-}
-
-// Returns the rest that follows a hold which ends now.
-fn Hold.rest(self, policy: Policy, take successor: Name?, now: Moment) -> Rest {
-  proved require @since <= now
-
-  until = @rest_end(policy, now)
-  Rest { last_owner: @owner, since: now, until, held_for: @held_for(now), successor }
-}
-
-// Returns when the rest that's due to a hold would end, if the hold ended now.
-fn Hold.rest_end(self, policy: Policy, now: Moment) -> Moment {
-  proved require @since <= now
-
-  earned_end = now + policy.earned_rest(@held_for(now))
-  if @interrupted is some(earlier) { max(earned_end, earlier.until) } else { earned_end }
-}
-
-fn Hold.held_for(self, now: Moment) -> Duration {
-  (now - @since) + (@interrupted?.held_for else 0s)
 }
 
 // Points an owner's rests that led to `from` at `to`.

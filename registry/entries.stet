@@ -1,0 +1,64 @@
+// What a registry stores about one name. These types are saved, so their fields are its format.
+
+part of cooling
+
+data Hold {
+  owner: Text,
+  since: Moment,
+  // The rest that the owner reclaimed the name from. Without it, reclaiming a well-used name and
+  // releasing it again would leave it with the shortest rest.
+  interrupted: Interrupted?,
+}
+
+// What a hold keeps of a rest, which is all but where it led. Earlier versions saved that too, and
+// it's dropped as it's read. They need `last_owner` and `since` to read what this one saves.
+data Interrupted { last_owner: Text, since: Moment, until: Moment, held_for: Duration }
+  where held_for >= 0s
+
+pub Interrupted is Bytes { removed = ["successor"] }
+
+data Rest {
+  last_owner: Text,
+  since: Moment,
+  until: Moment,
+  held_for: Duration,
+  // What the name was renamed to. Each later rename updates this, so there's no chain to follow.
+  successor: Name?,
+} where held_for >= 0s
+
+// All that's kept of a rest once its owner has closed their account, or has needed its room.
+data Retirement { since: Moment, until: Moment }
+
+// A rest stays here after it has ended, until it's replaced or swept.
+type Entry = held(Hold) | released(Rest) | retired(Retirement)
+
+fn Hold.held_for(self, now: Moment) -> Duration {
+  (now - @since) + (@interrupted?.held_for else 0s)
+}
+
+// Returns when the rest that's due to a hold would end, if the hold ended now.
+fn Hold.rest_end(self, policy: Policy, now: Moment) -> Moment {
+  proved require @since <= now
+
+  earned_end = now + policy.earned_rest(@held_for(now))
+  if @interrupted is some(earlier) { max(earned_end, earlier.until) } else { earned_end }
+}
+
+// Returns the rest that follows a hold which ends now.
+fn Hold.rest(self, policy: Policy, take successor: Name?, now: Moment) -> Rest {
+  proved require @since <= now
+
+  until = @rest_end(policy, now)
+  Rest { last_owner: @owner, since: now, until, held_for: @held_for(now), successor }
+}
+
+// Returns what's left of an entry if its owner closes their account now.
+fn Entry.retirement(self, policy: Policy, now: Moment) -> Retirement {
+  proved require if self is :held(hold) { hold.since <= now }
+
+  match self {
+    :held(hold) => Retirement { since: now, until: hold.rest_end(policy, now) }
+    :released(rest) => Retirement { since: rest.since, until: rest.until }
+    :retired(retirement) => retirement
+  }
+}
