@@ -12,6 +12,7 @@ import ./policy as policies
 
 part registry/entries
 part registry/dates
+part registry/forwarding
 part registry/resting
 part registry/cap
 part registry/closing
@@ -144,18 +145,6 @@ pub fn Registry.holder(self, name: Name) -> Text? {
   }
 
   if @entries.get(name) is some(:held(hold)) { hold.owner } else { none }
-}
-
-// Returns the name that a resting name's last owner now has in its place, if there is one.
-pub fn Registry.forwards_to(self, name: Name, now: Moment) -> Name? {
-  claim if result is some(target) {
-    @holder(target) is some(owner) and @is_resting_for(owner, name, now)
-  }
-
-  // A status, which is what a lookup returns, gives the same answer.
-  claim if @status(name, now) is :resting(resting) { result == resting.forwards_to }
-
-  if @status(name, now) is :resting(resting) { resting.forwards_to } else { none }
 }
 
 // Returns when anyone may take a name, which is `now` if it's free, or none while it's held.
@@ -408,28 +397,6 @@ fn Registry.start_rest(edit self, name: Name, take successor: Name?, now: Moment
   rest.until
 }
 
-// Points an owner's rests that led to `from` at `to`.
-fn Registry.redirect(edit self, owner: Str, from: Name, to: Name) {
-  claim identical(self, Registry { ..old self, entries: @entries })
-  claim every name: Name {
-    @entries.get(name) == redirected((old @entries).get(name), owner, from, to)
-  }
-
-  released = @released_by.get(owner) else return
-  for name in released {
-    invariant every other: Name {
-      @entries.get(other)
-        == if _rest.has(other) {
-          (old @entries).get(other)
-        } else {
-          redirected((old @entries).get(other), owner, from, to)
-        }
-    }
-
-    if edit @entries[name] is :released(rest) and rest.successor == from { rest.successor = to }
-  }
-}
-
 // Removes a name's rest, if it has one.
 fn Registry.forget_rest(edit self, name: Name) {
   match @entries.get(name) {
@@ -461,10 +428,4 @@ fn unlist(edit lists: Map<Text, Set<Name>>, owner: Str, name: Name) {
   edit listed = lists[owner]
   listed.swap_remove(name)
   if listed.is_empty() { lists.swap_remove(owner) }
-}
-
-// A rest only forwards while its owner holds the successor, since they may have released that too.
-fn Registry.target(self, rest: Rest) -> Name? {
-  successor = try rest.successor
-  if @holder(successor) == rest.last_owner { successor } else { none }
 }
