@@ -62,3 +62,36 @@ fn Entry.retirement(self, policy: Policy, now: Moment) -> Retirement {
     :retired(retirement) => retirement
   }
 }
+
+// Removes a name's rest, if it has one.
+fn Registry.forget_rest(edit self, name: Name) {
+  match @entries.get(name) {
+    some(:released(rest)) => unlist(edit @released_by, rest.last_owner, name)
+    some(:retired(_)) => {}
+    some(:held(_)) | none => return
+  }
+
+  @entries.swap_remove(name)
+}
+
+// Takes a name off an owner's list, and forgets the owner if it was their last.
+fn unlist(edit lists: Map<Text, Set<Name>>, owner: Str, name: Name) {
+  proved require lists.has(owner)
+
+  claim every other: Text {
+    other == owner or identical(lists.get(other), (old lists).get(other))
+  }
+
+  claim if lists.get(owner) is some(left) {
+    left.size == (old lists)[owner].size - (if (old lists)[owner].has(name) { 1 } else { 0 })
+      and every other: Name {
+        left.has(other) == (other != name and (old lists)[owner].has(other))
+      }
+  } else {
+    every other in (old lists)[owner] { other == name }
+  }
+
+  edit listed = lists[owner]
+  listed.swap_remove(name)
+  if listed.is_empty() { lists.swap_remove(owner) }
+}
