@@ -1,34 +1,21 @@
 // ---- A release or a rename that's too early ----
 
+// Such a date may come from a clock that was reset, or from an old request that arrives late.
+test "a release or a rename that's dated before the claim is refused, and the hold carries on" {
+  var registry = with_oak_claimed_on_day_1000()
+  (successor, early) = (each(none, some(elm)), each(on(0), on(910)))
+  expect give_up(edit registry, oak, successor, early) fails :too_early_until(on(1000))
+  expect registry == with_oak_claimed_on_day_1000()
+  expect registry.claim("bob", oak, each(on(1000), on(1007))) fails :taken
+  expect give_up(edit registry, oak, successor, on(1010)) == on(1018)
+}
+
 test "a name can be given up from the very moment of its claim" {
   var registry = with_oak_claimed_on_day_1000()
   (successor, early) = (each(none, some(elm)), each(on(0), on(827), on(1000) - 1us))
   expect give_up(edit registry, oak, successor, early) fails :too_early_until(on(1000))
   expect give_up(edit registry, oak, successor, on(1000)) == on(1007)
   registry.claim("bob", oak, on(1007))
-}
-
-test "a release that's dated too early is refused, and the hold carries on" {
-  var registry = with_oak_claimed_on_day_1000()
-  expect registry.release("ann", oak, on(0)) fails :too_early_until(on(1000))
-  expect registry == with_oak_claimed_on_day_1000()
-  expect registry.claim("bob", oak, on(1000)) fails :taken
-  expect registry.release("ann", oak, on(1010)) == on(1018)
-}
-
-// Every time here is true. The request from day 10 just arrives after the claim on day 100.
-test "a name is still held if an old request tries to give it up" {
-  var registry = Registry.new()
-  registry.claim("ann", oak, on(100))
-  expect give_up(edit registry, oak, each(none, some(elm)), on(10)) fails :too_early_until(on(100))
-  expect registry.claim("bob", oak, each(on(100), on(107))) fails :taken
-}
-
-test "a clock that has been reset doesn't hand a name to a stranger" {
-  var registry = Registry.new()
-  registry.claim("ann", oak, on(1000))
-  _ = give_up(edit registry, oak, each(none, some(elm)), on(0)) catch _ {}
-  expect registry.claim_refusal("bob", oak, on(1000)) is not none
 }
 
 test "a reclaimed name can't be given up until its interrupted rest fits in the longest rest" {
@@ -39,16 +26,8 @@ test "a reclaimed name can't be given up until its interrupted rest fits in the 
 
   (successor, early) = (each(none, some(elm)), each(on(4), on(5), on(910) - 1us))
   expect give_up(edit registry, oak, successor, early) fails :too_early_until(on(910))
+  expect registry.claim_refusal("bob", oak, on(1001)) == :taken
   expect give_up(edit registry, oak, successor, on(910)) == on(1090)
-}
-
-test "a clock that has been reset doesn't cut short the rest that a name was reclaimed from" {
-  var registry = Registry.new()
-  registry.claim("ann", oak, on(0))
-  expect registry.release("ann", oak, on(1000)) == on(1090)
-  registry.claim("ann", oak, on(5))
-  _ = give_up(edit registry, oak, each(none, some(elm)), on(5)) catch _ {}
-  expect registry.claim_refusal("bob", oak, on(1001)) is not none
 }
 
 test "a date that's too early is refused after :not_yours, and before a fault of the new name" {
