@@ -2,9 +2,12 @@ import codec
 
 // ---- Reading back ----
 
+fn read_back(saved: [u8]) -> Registry {
+  bytes.try_decode<Registry>(saved) else panic("it reads back")
+}
+
 test "a saved registry carries on where it left off" {
-  var registry =
-    bytes.try_decode<Registry>(bytes.encode(renamed_twice())) else panic("it reads back")
+  var registry = read_back(bytes.encode(renamed_twice()))
   expect registry == renamed_twice()
   expect registry.forwards_to(oak, on(101)) == ash
   expect registry.claim("bob", oak, on(101)) fails :resting_until(on(117))
@@ -91,7 +94,7 @@ test "a merge erases the id from a reclaimed name, which keeps the rest that it 
   saved = bytes.encode(registry)
   expect not saved.contains("ann-2")
 
-  var restored = bytes.try_decode<Registry>(saved) else panic("it reads back")
+  var restored = read_back(saved)
   expect restored.release("ann", oak, on(20)) == on(31)
 }
 
@@ -114,95 +117,89 @@ test "a rename that was undone leaves nothing in the saved bytes once it's swept
 
 // ---- Bytes from earlier versions ----
 
+// Users have bytes like these on disk, so never write them again to get a test to pass.
+fn from_hex(lines: [Str]) -> List<u8> { codec.from_hex(lines.join("")) else panic("it's hex") }
+
+// A caller's own type, which was written as three bytes and then its registry.
 data Service is Bytes { usernames: Registry }
 
-// Users have bytes like these on disk, so don't write them again to get this test to pass.
-const first_format: List<Text> = [
+fn read_in_a_service(saved: [u8]) -> Service {
+  bytes.try_decode<Service>(concat([[0x81, 0x61, 0xeb], saved])) else panic("it reads back")
+}
+
+// The first release wrote these for `with_some_of_everything`.
+const first_format = from_hex([
   "83bf34ddb7abed86d10f3d588378eb8edde0b4fc021c00a0e3d08c1d0040c7a119011d00c0b77d12",
   "070a1d00806ffb240e6243616e6e6181d8f3436f616b6881d8f3436f616bc1fab2851a02c80bab1c",
   "5b99fa9b43616e6e81d8f3436173681d008021a8db071d008021a8db071d0000f5fc6d0981d8f343",
   "617368c10fa0837001ab1cb3b9e01d008021a8db0743616e6e81d8f343656c6dc10fa0837001ab1c",
   "b3b9851a02c80bab1c5b99fa9b43616e6e81d8f3436173681d008021a8db07001d0020057968081d",
   "00c02d5b540843616e6e81d8f343666972c10fa0837001ab1cb3b9e01d00c02d5b540843626f62",
-]
+])
 
 test "a registry that was saved in the first format still means the same" {
-  saved = codec.from_hex(first_format.join("")) else panic("it's hex")
-  var registry = bytes.try_decode<Registry>(saved) else panic("it reads back")
+  var registry = read_back(first_format)
   expect registry == with_some_of_everything()
   expect registry.status(oak, on(106))
     == :resting(Resting { last_owner: "ann", until: on(120), forwards_to: ash })
   expect registry.release("ann", elm, on(106)) == on(113)
 }
 
-// The release before accounts could be listed wrote these, so don't write them again either. In
-// them, user-4711 claimed oak on day 0 and renamed it to elm on day 100, and Bob claimed fir on
-// day 0.
-const before_listing: List<Text> = [
+// The release before accounts could be listed wrote these. In them, user-4711 claimed oak on day 0
+// and renamed it to elm on day 100, and Bob claimed fir on day 0.
+const before_listing = from_hex([
   "83bf34ddb7abed86d10f3d588378eb8edde0b4fc051c00a0e3d08c1d0040c7a119011d00c0b77d12",
   "070a1d00806ffb240e6249757365722d343731316181d8f3436f616b6681d8f3436f616bc1fab285",
   "1a02c80bab1c5b99fa9b49757365722d3437313181d8f343656c6d1d008021a8db071d008021a8db",
   "071d00e06ea3310981d8f343666972c10fa0837001ab1cb3b9e00043626f6281d8f343656c6dc10f",
   "a0837001ab1cb3b9e01d008021a8db0749757365722d34373131",
-]
-
-fn saved_before_listing() -> List<u8> {
-  codec.from_hex(before_listing.join("")) else panic("it's hex")
-}
+])
 
 test "a registry that was saved before accounts could be listed lists them, and is saved as it was" {
-  registry = bytes.try_decode<Registry>(saved_before_listing()) else panic("it reads back")
+  registry = read_back(before_listing)
   expect registry.held_names("user-4711") == [elm] and registry.held_names("bob") == [fir]
-  expect bytes.encode(registry) == saved_before_listing()
+  expect bytes.encode(registry) == before_listing
 }
 
 test "so does one that was saved inside a caller's own type" {
-  // A Service was written as these three bytes, and then its registry.
-  saved = concat([[0x81, 0x61, 0xeb], saved_before_listing()])
-  service = bytes.try_decode<Service>(saved) else panic("it reads back")
-  expect service.usernames.held_names("user-4711") == [elm]
+  expect read_in_a_service(before_listing).usernames.held_names("user-4711") == [elm]
 }
 
 test "an account in an old saved registry can be closed, and its id is then erased" {
-  var registry = bytes.try_decode<Registry>(saved_before_listing()) else panic("it reads back")
+  var registry = read_back(before_listing)
   expect registry.held_names("user-4711") == [elm]
   expect registry.close_account("user-4711", on(110)) == ends([(oak, 117), (elm, 118)])
 
   saved = bytes.encode(registry)
   expect not saved.contains("user-4711")
 
-  restored = bytes.try_decode<Registry>(saved) else panic("it reads back")
+  restored = read_back(saved)
   expect restored.status(oak, on(110)) == retired_until(117)
   expect restored.status(elm, on(110)) == retired_until(118)
   expect restored.status(fir, on(110)) == :held(Holding { owner: "bob", since: on(0) })
 }
 
 test "an account in an old saved registry can be merged" {
-  var registry = bytes.try_decode<Registry>(saved_before_listing()) else panic("it reads back")
+  var registry = read_back(before_listing)
   registry.merge_account("user-4711", "ann", on(110))
   expect registry.status(oak, on(110)) == resting_for_ann(117, elm)
   expect not bytes.encode(registry).contains("user-4711")
 }
 
-// A release in which a hold kept where it had forwarded made those same calls, and wrote these.
-// Don't write them again.
-const with_a_trace: List<Text> = [
+// A release in which a hold kept where it had forwarded wrote these for `with_a_rename_undone`.
+const with_a_trace = from_hex([
   "83bf34ddb7abed86d10f3d588378eb8edde0b4fc051c00a0e3d08c1d0040c7a119011d00c0b77d12",
   "070a1d00806ffb240e606281d8f3436f616bc10fa0837001ab1cb3b9851a02c80bab1c5b99fa9b43",
   "616e6e81d8f3487265616c6e616d651c00c0692ac91c00c0692ac91d00c024196a011c00204148dd",
   "43616e6e",
-]
+])
 
 test "an older registry loses that trace once it's read and saved again, and nothing else" {
-  saved = codec.from_hex(with_a_trace.join("")) else panic("it's hex")
-  expect saved.contains("realname")
+  expect with_a_trace.contains("realname")
 
-  var registry = bytes.try_decode<Registry>(saved) else panic("it reads back")
+  var registry = read_back(with_a_trace)
   expect not bytes.encode(registry).contains("realname")
   expect registry == with_a_rename_undone()
   expect registry.release("ann", oak, on(1000)) == on(1090)
-
-  service =
-    bytes.try_decode<Service>(concat([[0x81, 0x61, 0xeb], saved])) else panic("it reads back")
-  expect not bytes.encode(service).contains("realname")
+  expect not bytes.encode(read_in_a_service(with_a_trace)).contains("realname")
 }
