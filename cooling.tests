@@ -1,3 +1,6 @@
+// The helpers that all of the registry's tests share, and then the tests of the queries. Each other
+// rule's tests are beside its code in registry/.
+
 const day = 24h
 
 fn on(days: Int) -> Moment { Moment.epoch() + day * days }
@@ -106,15 +109,6 @@ test "an owner's list has just the names that they hold" {
 
 test "an owner who holds nothing takes up no list" { expect with_oak_resting().held_by.is_empty() }
 
-test "a refusal can be shown to the owner" {
-  expect "{Refusal.resting_until(on(1))}" == "that name is resting until 1970-01-02T00:00:00.000Z"
-  expect "{Refusal.taken}" == "that name is taken"
-  expect "{Refusal.already_yours}" == "you already hold that name"
-  expect "{Refusal.not_yours}" == "you don't hold that name"
-  expect "{Refusal.too_early_until(on(1))}"
-    == "that date is too early to give up the name, which you can do from 1970-01-02T00:00:00.000Z"
-}
-
 test "a query doesn't count as a lookup" {
   var registry = Registry.new()
   registry.claim("ann", oak, on(0))
@@ -126,4 +120,13 @@ test "a query doesn't count as a lookup" {
   expect registry.status(oak, on(116)) == resting_for_ann(117, elm)
   expect registry.forwards_to(oak, on(116)) == elm and registry.free_at(oak, on(116)) == on(117)
   registry.claim("bob", oak, on(117))
+}
+
+test "a refusal can be shown to the owner" {
+  expect "{Refusal.resting_until(on(1))}" == "that name is resting until 1970-01-02T00:00:00.000Z"
+  expect "{Refusal.taken}" == "that name is taken"
+  expect "{Refusal.already_yours}" == "you already hold that name"
+  expect "{Refusal.not_yours}" == "you don't hold that name"
+  expect "{Refusal.too_early_until(on(1))}"
+    == "that date is too early to give up the name, which you can do from 1970-01-02T00:00:00.000Z"
 }

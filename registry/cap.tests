@@ -146,13 +146,13 @@ test "a release or a rename that's dated too late retires a rest of the owner's 
   expect registry.status(oak, on(2)) == retired_until(7)
 }
 
-test "it retires only the rest that was due to end first" {
+test "a release that needs room retires only the rest that was due to end first" {
   var registry = at_the_cap()
   _ = registry.release("ann", ash, on(1000))
   expect Set.of(registry.resting_names("ann", on(102))) == Set.of([oak, ash])
 }
 
-test "it retires no rest if the owner has room, or if it's refused" {
+test "a call that's dated too late retires no rest if the owner has room, or if it's refused" {
   var roomy = with_oak_resting()
   roomy.claim("ann", elm, on(100))
   _ = roomy.release("ann", elm, on(1000))
@@ -206,7 +206,7 @@ test "a merge that's dated too late leaves a rest with its owner, if there's roo
   expect registry.status(oak, on(11)) == resting_for_ann(18)
 }
 
-test "if there isn't, it retires the first rests to end, and frees none early" {
+test "a merge that's dated too late retires the first rests to end for room, and frees none early" {
   var registry = with_both_at_the_cap()
   registry.merge_account("ann-2", "ann", on(1000))
   expect Set.of(registry.resting_names("ann", on(4))) == Set.of([oak, fir])

@@ -58,7 +58,7 @@ test "a date that's too early is refused before the cap is" {
   expect give_up(edit registry, oak, successor, on(1010)) == on(1018)
 }
 
-test "going back to an old name can be too early as well" {
+test "going back to an old name can be too early" {
   var registry = with_no_room_until_day_1010()
   expect registry.rename("ann", oak, ash, on(0)) fails :too_early_until(on(1000))
   expect registry.rename("ann", oak, ash, on(1000)) == on(1007)
@@ -125,7 +125,7 @@ test "an owner whose claim is dated far in the future keeps the name until that 
   expect registry.holder(oak) == "ann"
 }
 
-test "one who reclaims a name whose release was dated far in the future keeps it nearly as long" {
+test "a name that's reclaimed from a release far in the future is kept until that date is near" {
   var registry = Registry.new()
   registry.claim("ann", oak, on(0))
   expect registry.release("ann", oak, on(1_000_000)) == on(1_000_090)

@@ -60,7 +60,7 @@ test "an old name of either account forwards to a name that the other one held" 
   expect registry.status(oak, on(520)) == resting_for_ann(557, elm)
 }
 
-test "it doesn't follow a rename that the other account made before the merge" {
+test "an old name doesn't follow a rename that the other account made before the merge" {
   var registry = with_a_successor_taken("ann-2", "ann")
   _ = registry.rename("ann", elm, fir, on(515))
   registry.merge_account("ann-2", "ann", on(520))

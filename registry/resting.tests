@@ -13,7 +13,7 @@ test "a burst of lookups counts as one" {
   expect registry.free_at(oak, on(110)) == on(124)
 }
 
-test "daily lookups extend a rest to the cap and no further" {
+test "daily lookups extend a rest to the longest rest and no further" {
   var registry = with_oak_resting()
   for days in 100..280 { expect registry.look_up(oak, on(days)) is :resting(_) }
   expect registry.free_at(oak, on(279)) == on(280)

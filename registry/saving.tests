@@ -161,7 +161,7 @@ test "a registry that was saved before accounts could be listed lists them, and 
   expect bytes.encode(registry) == before_listing
 }
 
-test "so does one that was saved inside a caller's own type" {
+test "an old registry that was saved inside a caller's own type lists its accounts" {
   expect read_in_a_service(before_listing).usernames.held_names("user-4711") == [elm]
 }
 
@@ -194,7 +194,7 @@ const with_a_trace = from_hex([
   "43616e6e",
 ])
 
-test "an older registry loses that trace once it's read and saved again, and nothing else" {
+test "an old registry loses where a held name once forwarded as it's read, and nothing else" {
   expect with_a_trace.contains("realname")
 
   var registry = read_back(with_a_trace)

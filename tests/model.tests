@@ -402,7 +402,7 @@ test "the registry agrees with the model" (rules: Rules, steps: List<Step>) {
   compare(rules, steps)
 }
 
-test "it agrees when wrong dates add up to centuries of holding" {
+test "the registry agrees with the model when wrong dates add up to centuries of holding" {
   rules = Rules {
     tick: :season,
     to_shortest: 0,
@@ -448,7 +448,7 @@ fn long_history(edit rng: random.Rng) -> List<Step> {
   steps
 }
 
-test "it agrees over long histories too" {
+test "the registry agrees with the model over long histories" {
   var rng = random.new(each(0..60))
   rules = Rules {
     tick: :hour,
@@ -463,7 +463,7 @@ test "it agrees over long histories too" {
   compare(rules, long_history(edit rng))
 }
 
-test "it agrees over long histories under any policy" (rules: Rules, seed: u32) {
+test "the registry agrees with the model under any policy" (rules: Rules, seed: u32) {
   var rng = random.new(seed)
   compare(rules, long_history(edit rng))
 }
@@ -483,7 +483,10 @@ fn with_wrong_dates(history: [Step], edit rng: random.Rng) -> List<Step> {
   steps
 }
 
-test "it agrees when times go back, and some dates are wrong" (rules: Rules, seed: u32) {
+test "the registry agrees with the model when times go back, and some dates are wrong" (
+  rules: Rules,
+  seed: u32,
+) {
   var rng = random.new(seed)
   history = long_history(edit rng)
   compare(rules, with_wrong_dates(history, edit rng))
@@ -506,7 +509,11 @@ fn with_closings(history: [Step], edit rng: random.Rng) -> List<Step> {
   steps
 }
 
-test "it agrees when accounts are closed" (rules: Rules, seed: u32, has_wrong_dates: Bool) {
+test "the registry agrees with the model when accounts are closed" (
+  rules: Rules,
+  seed: u32,
+  has_wrong_dates: Bool,
+) {
   var rng = random.new(seed)
   history = with_closings(long_history(edit rng), edit rng)
   compare(rules, if has_wrong_dates { with_wrong_dates(history, edit rng) } else { history })
@@ -529,7 +536,7 @@ fn with_merges(history: [Step], edit rng: random.Rng) -> List<Step> {
   steps
 }
 
-test "it agrees when accounts are merged" (
+test "the registry agrees with the model when accounts are merged" (
   rules: Rules,
   seed: u32,
   has_closings: Bool,

@@ -14,7 +14,7 @@ test "a longest rest of 60 days is refused, unless the longest earned rest fits 
     == Moment.epoch() + day * 1060
 }
 
-test "each other condition is refused just past its limit" {
+test "a setting is refused just past its limit" {
   expect Policy.checked(shortest_rest: 0s) fails :shortest_rest_not_positive
   expect Policy.checked(shortest_rest: day * 90 + 1us) fails :shortest_rest_over_longest_earned_rest
   expect Policy.checked(quiet_period: -1us) fails :quiet_period_negative
