@@ -69,17 +69,8 @@ pub type Registry {
   // The names whose entries are holds, by their owner.
   held_by: Map<Text, Set<Name>>,
 }
-  // The three maps agree.
-  claim every name, entry in @entries {
-    if entry is :released(rest) {
-      @released_by.get(rest.last_owner) is some(released) and released.has(name)
-    }
-  }
-  claim every owner, released in @released_by {
-    every name in released {
-      @entries.get(name) is some(:released(rest)) and rest.last_owner == owner
-    }
-  }
+  claim is_well_formed(@policy, @entries, @released_by)
+  // `held_by` lists just the holds, each under its owner.
   claim every name, entry in @entries {
     if entry is :held(hold) { @held_by.get(hold.owner) is some(held) and held.has(name) }
   }
@@ -88,19 +79,7 @@ pub type Registry {
       @entries.get(name) is some(:held(hold)) and hold.owner == owner
     }
   }
-  // No owner is over the cap, and no rest is too long.
-  claim every _, released in @released_by { released.size <= @policy.max_resting }
-  claim every _, entry in @entries {
-    if entry is :released(rest) { rest.until <= rest.since + @policy.longest_rest }
-  }
-  claim every _, entry in @entries {
-    if entry is :retired(rest) { rest.until <= rest.since + @policy.longest_rest }
-  }
-  // A hold names nobody but its owner, so an id is only kept with that owner's own names.
-  claim every _, entry in @entries {
-    if entry is :held(hold) and hold.interrupted is some(rest) { rest.last_owner == hold.owner }
-  }
-  // So that no call can meet those limits by moving them.
+  // So that no call can meet the policy's limits by moving them.
   claim every pub method { @policy == old @policy }
   // No call, whatever its date, ends a hold and leaves the name unprotected. A merge moves holds to
   // another id, and claims that it ends none.
@@ -115,6 +94,33 @@ pub type Registry {
   claim every pub method except [release, rename, close_account, merge_account] {
     every name: Name { (old self).is_retired(name) or not @is_retired(name) }
   }
+
+// The rules on the fields that are saved, which Registry and Saved both claim. It isn't a spec
+// function, because a user's `stet accept` leaves out a claim that calls a package's spec function.
+// It would then record that the rules were loosened, and their store would refuse to go back.
+fn is_well_formed(
+  policy: Policy,
+  entries: Map<Name, Entry>,
+  released_by: Map<Text, Set<Name>>,
+) -> Bool {
+  entries.all((name, entry) => match entry {
+    // A hold names nobody but its owner, so an id is only kept with that owner's own names.
+    :held(hold) => hold.interrupted is none or hold.interrupted?.last_owner == hold.owner
+    // No rest is too long, and each that isn't retired is listed under its last owner.
+    :released(rest) => {
+      rest.until <= rest.since + policy.longest_rest
+        and released_by.get(rest.last_owner) is some(released)
+        and released.has(name)
+    }
+    :retired(retirement) => retirement.until <= retirement.since + policy.longest_rest
+  })
+    // No owner is over the cap, or has anything listed but their own rests.
+    and released_by.all((owner, released) => {
+      released.size <= policy.max_resting and released.all(name => {
+        entries.get(name) is some(:released(rest)) and rest.last_owner == owner
+      })
+    })
+}
 
 pub fn Registry.new(policy: Policy = Policy {}) -> Registry {
   claim result.policy == policy

@@ -19,28 +19,9 @@ pub Registry is StandIn {
   }
 }
 
-// Reading one tests these claims, which are Registry's own about the same fields.
+// Reading one tests its claim, so bytes that break a registry's rules are refused.
 type Saved { policy: Policy, entries: Map<Name, Entry>, released_by: Map<Text, Set<Name>> }
-  claim every name, entry in @entries {
-    if entry is :released(rest) {
-      @released_by.get(rest.last_owner) is some(released) and released.has(name)
-    }
-  }
-  claim every owner, released in @released_by {
-    every name in released {
-      @entries.get(name) is some(:released(rest)) and rest.last_owner == owner
-    }
-  }
-  claim every _, released in @released_by { released.size <= @policy.max_resting }
-  claim every _, entry in @entries {
-    if entry is :released(rest) { rest.until <= rest.since + @policy.longest_rest }
-  }
-  claim every _, entry in @entries {
-    if entry is :retired(rest) { rest.until <= rest.since + @policy.longest_rest }
-  }
-  claim every _, entry in @entries {
-    if entry is :held(hold) and hold.interrupted is some(rest) { rest.last_owner == hold.owner }
-  }
+  claim is_well_formed(@policy, @entries, @released_by)
 
 pub Saved is Bytes
 
