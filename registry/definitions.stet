@@ -287,8 +287,27 @@ pub spec fn Registry.is_too_full_to_merge(self, duplicate: Str, into: Str, now: 
     and @resting_names(duplicate, now).size + @resting_names(into, now).size > @policy.max_resting
 }
 
-// An owner had no room for another rest, so the first of theirs to end, which had ended by `now`,
-// has been retired with the same dates. No other rest of theirs has.
+// A rest of either owner's, which had ended by `now`, has been retired with the same dates, and so
+// has each of theirs that ends sooner. The two owners may be the same.
+spec fn has_given_way(
+  before: Registry,
+  after: Registry,
+  one: Str,
+  another: Str,
+  name: Name,
+  now: Moment,
+) -> Bool {
+  (before.rest_end(one, name) else before.rest_end(another, name)) is some(until)
+    and until <= now
+    and has_retired_rest(before, after, name)
+    and every other: Name {
+      if (before.rest_end(one, other) else before.rest_end(another, other)) is some(other_end) {
+        until <= other_end or after.is_retired(other)
+      }
+    }
+}
+
+// An owner had no room for another rest, so this one has given way. No other rest of theirs has.
 pub spec fn has_made_room(
   before: Registry,
   after: Registry,
@@ -296,20 +315,16 @@ pub spec fn has_made_room(
   name: Name,
   now: Moment,
 ) -> Bool {
-  before.entries.get(name) is some(:released(rest))
-    and rest.last_owner == owner
-    and rest.until <= now
-    and not before.has_room(owner)
-    and has_retired_rest(before, after, name)
+  not before.has_room(owner)
+    and has_given_way(before, after, owner, owner, name, now)
     and every other: Name {
-      if before.entries.get(other) is some(:released(another)) and another.last_owner == owner {
-        rest.until <= another.until and (other == name or after.rest_end(owner, other) is not none)
+      if other != name and before.rest_end(owner, other) is not none {
+        after.rest_end(owner, other) is not none
       }
     }
 }
 
-// Two accounts' rests didn't all fit under the cap, so this one, which had ended by `now`, has been
-// retired with the same dates. None of theirs that ends sooner was kept.
+// Two accounts' rests didn't all fit under the cap, so this one has given way.
 pub spec fn has_made_room_to_merge(
   before: Registry,
   after: Registry,
@@ -318,15 +333,8 @@ pub spec fn has_made_room_to_merge(
   name: Name,
   now: Moment,
 ) -> Bool {
-  (before.rest_end(duplicate, name) else before.rest_end(into, name)) is some(until)
-    and until <= now
-    and before.rest_count(duplicate) + before.rest_count(into) > before.policy.max_resting
-    and has_retired_rest(before, after, name)
-    and every other: Name {
-      if (before.rest_end(duplicate, other) else before.rest_end(into, other)) is some(other_end) {
-        until <= other_end or after.is_retired(other)
-      }
-    }
+  before.rest_count(duplicate) + before.rest_count(into) > before.policy.max_resting
+    and has_given_way(before, after, duplicate, into, name, now)
 }
 
 // ---- Merging ----

@@ -52,13 +52,16 @@ fn Hold.rest(self, policy: Policy, take successor: Name?, now: Moment) -> Rest {
   Rest { last_owner: @owner, since: now, until, held_for: @held_for(now), successor }
 }
 
+// A rest that's retired keeps its end, and the date from which the longest rest counts.
+fn Rest.retirement(self) -> Retirement { Retirement { since: @since, until: @until } }
+
 // Returns what's left of an entry if its owner closes their account now.
 fn Entry.retirement(self, policy: Policy, now: Moment) -> Retirement {
   proved require if self is :held(hold) { hold.since <= now }
 
   match self {
     :held(hold) => Retirement { since: now, until: hold.rest_end(policy, now) }
-    :released(rest) => Retirement { since: rest.since, until: rest.until }
+    :released(rest) => rest.retirement()
     :retired(retirement) => retirement
   }
 }
