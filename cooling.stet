@@ -10,16 +10,18 @@ import bytes { Bytes }
 import ./name as names
 import ./policy as policies
 
-part registry/entries
-part registry/holding
-part registry/dates
-part registry/forwarding
-part registry/resting
-part registry/cap
-part registry/closing
-part registry/merging
-part registry/saving
-part registry/definitions
+// This file has the public types and the queries. Each part has one subject, with its calls before
+// their helpers, and its tests beside it.
+part registry/entries      // What's stored about a name
+part registry/holding      // claim, release and rename
+part registry/dates        // Dates that are too early
+part registry/forwarding   // forwards_to
+part registry/resting      // look_up and sweep
+part registry/cap          // Making room under the cap
+part registry/closing      // close_account
+part registry/merging      // merge_account
+part registry/saving       // The saved format
+part registry/definitions  // The terms in which the claims are written
 
 pub type Name = names.Name
 pub type Policy = policies.Policy
@@ -140,7 +142,9 @@ pub fn Registry.status(self, name: Name, now: Moment) -> Status {
         forwards_to: @target(rest),
       })
     }
-    some(:retired(rest)) if now < rest.until => :retired(Retired { until: rest.until })
+    some(:retired(retirement)) if now < retirement.until => {
+      :retired(Retired { until: retirement.until })
+    }
     else => :free
   }
 }

@@ -16,7 +16,7 @@ pub fn Registry.close_account(edit self, owner: Str, now: Moment) -> Map<Name, M
   claim if succeeds { not @mentions(owner) } else { identical(self, old self) }
   claim every name: Name {
     if succeeds and (old self).belongs_to(owner, name) {
-      has_retired(old self, self, name, now)
+      has_retired_on_closing(old self, self, name, now)
     } else {
       is_untouched(old self, self, name)
     }

@@ -15,12 +15,12 @@ fn Registry.give_up_refusal(self, owner: Str, name: Name, now: Moment) -> Refusa
   some(:held(hold)) = @entries.get(name) else return :not_yours
   if hold.owner != owner { return :not_yours }
 
-  earliest = hold.earliest_end(@policy)
+  earliest = hold.first_date_to_give_up(@policy)
   if now < earliest { :too_early_until(earliest) } else { none }
 }
 
 // Returns the first date on which a hold may end. A request from before it began can't be about it.
-fn Hold.earliest_end(self, policy: Policy) -> Moment {
+fn Hold.first_date_to_give_up(self, policy: Policy) -> Moment {
   earlier = @interrupted else return @since
 
   // A rest has to end within the longest rest of its date, and cutting the interrupted one down to

@@ -15,7 +15,7 @@ pub spec fn Registry.time_held(self, name: Name, now: Moment) -> Duration {
   match @entries.get(name) {
     some(:held(hold)) => {
       this_hold = if now > hold.since { now - hold.since } else { 0s }
-      if hold.interrupted is some(rest) { rest.held_for + this_hold } else { this_hold }
+      if hold.interrupted is some(earlier) { earlier.held_for + this_hold } else { this_hold }
     }
     some(:released(rest)) => rest.held_for
     some(:retired(_)) | none => 0s
@@ -40,7 +40,7 @@ pub spec fn Registry.rest_end(self, owner: Str, name: Name) -> Moment? {
 pub spec fn Registry.latest_end(self, name: Name) -> Moment? {
   match @entries.get(name) {
     some(:released(rest)) => rest.since + @policy.longest_rest
-    some(:retired(rest)) => rest.since + @policy.longest_rest
+    some(:retired(retirement)) => retirement.since + @policy.longest_rest
     some(:held(_)) | none => none
   }
 }
@@ -243,6 +243,7 @@ pub spec fn is_redirected(
 
 // ---- Retiring a name ----
 
+// A name that had a rest is now retired, with the same dates.
 pub spec fn has_retired_rest(before: Registry, after: Registry, name: Name) -> Bool {
   before.entries.get(name) is some(:released(rest))
     and after.entries.get(name) is some(:retired(retirement))
@@ -250,15 +251,21 @@ pub spec fn has_retired_rest(before: Registry, after: Registry, name: Name) -> B
     and retirement.until == rest.until
 }
 
-// A name that was held is now retired for exactly as long as a release would have had it rest. One
-// that was resting keeps its end, and the limit on how far lookups can move that.
-pub spec fn has_retired(before: Registry, after: Registry, name: Name, now: Moment) -> Bool {
+// What a closing does to each of its owner's names. One that was held is now retired for exactly as
+// long as a release would have had it rest. One that was resting keeps its end, and the limit on
+// how far lookups can move that.
+spec fn has_retired_on_closing(before: Registry, after: Registry, name: Name, now: Moment) -> Bool {
   if before.entries.get(name) is some(:released(rest)) {
     after.is_retired_until(name, rest.until) and after.latest_end(name) == before.latest_end(name)
   } else {
     after.is_retired_until(name, before.due_end(name, now))
       and after.latest_end(name) == now + before.policy.longest_rest
   }
+}
+
+// The name by which users' claims know `has_retired_on_closing`.
+pub spec fn has_retired(before: Registry, after: Registry, name: Name, now: Moment) -> Bool {
+  has_retired_on_closing(before, after, name, now)
 }
 
 // ---- The cap ----
@@ -342,8 +349,8 @@ pub spec fn has_made_room_to_merge(
 spec fn with_owner(entry: Entry?, owner: Str) -> Entry? {
   match entry {
     some(:held(hold)) => {
-      interrupted: Interrupted? = if hold.interrupted is some(rest) {
-        Interrupted { ..rest, last_owner: owner }
+      interrupted: Interrupted? = if hold.interrupted is some(earlier) {
+        Interrupted { ..earlier, last_owner: owner }
       } else {
         none
       }

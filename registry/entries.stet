@@ -32,12 +32,13 @@ data Retirement { since: Moment, until: Moment }
 // A rest stays here after it has ended, until it's replaced or swept.
 type Entry = held(Hold) | released(Rest) | retired(Retirement)
 
+// Returns how long the owner has held the name, counting the holds before they reclaimed it.
 fn Hold.held_for(self, now: Moment) -> Duration {
   (now - @since) + (@interrupted?.held_for else 0s)
 }
 
 // Returns when the rest that's due to a hold would end, if the hold ended now.
-fn Hold.rest_end(self, policy: Policy, now: Moment) -> Moment {
+fn Hold.due_end(self, policy: Policy, now: Moment) -> Moment {
   proved require @since <= now
 
   earned_end = now + policy.earned_rest(@held_for(now))
@@ -48,7 +49,7 @@ fn Hold.rest_end(self, policy: Policy, now: Moment) -> Moment {
 fn Hold.rest(self, policy: Policy, take successor: Name?, now: Moment) -> Rest {
   proved require @since <= now
 
-  until = @rest_end(policy, now)
+  until = @due_end(policy, now)
   Rest { last_owner: @owner, since: now, until, held_for: @held_for(now), successor }
 }
 
@@ -60,7 +61,7 @@ fn Entry.retirement(self, policy: Policy, now: Moment) -> Retirement {
   proved require if self is :held(hold) { hold.since <= now }
 
   match self {
-    :held(hold) => Retirement { since: now, until: hold.rest_end(policy, now) }
+    :held(hold) => Retirement { since: now, until: hold.due_end(policy, now) }
     :released(rest) => rest.retirement()
     :retired(retirement) => retirement
   }

@@ -125,7 +125,7 @@ fn Entry.set_owner(edit self, owner: Str) {
   match edit self {
     :held(hold) => {
       hold.owner = owner
-      if edit hold.interrupted is some(rest) { rest.last_owner = owner }
+      if edit hold.interrupted is some(earlier) { earlier.last_owner = owner }
     }
     :released(rest) => rest.last_owner = owner
     :retired(_) => {}

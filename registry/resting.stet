@@ -30,13 +30,16 @@ pub fn Registry.look_up(edit self, name: Name, now: Moment) -> Status {
   edit entry = @entries.get(name) else return :free
   match edit entry {
     :released(rest) => rest.until = end_after_lookup(@policy, rest.since, rest.until, now)
-    :retired(rest) => rest.until = end_after_lookup(@policy, rest.since, rest.until, now)
+    :retired(retirement) => {
+      retirement.until = end_after_lookup(@policy, retirement.since, retirement.until, now)
+    }
     :held(_) => {}
   }
 
   @status(name, now)
 }
 
+// Returns when a rest ends once it has been looked up. One that has already ended stays so.
 fn end_after_lookup(policy: Policy, since: Moment, until: Moment, now: Moment) -> Moment {
   if now >= until { return until }
 
@@ -44,8 +47,9 @@ fn end_after_lookup(policy: Policy, since: Moment, until: Moment, now: Moment) -
   max(until, wanted)
 }
 
-// Forgets the rests that have ended, and returns how many there were. That only saves memory, since
-// a name is free as soon as its rest ends. It visits every name.
+// Forgets the rests that have ended, and returns how many there were. A name is free as soon as its
+// rest ends, but it stays in memory and in the saved bytes until it's swept or taken. So this is
+// what erases an old name, unless another rest still leads to it. It visits every name.
 pub fn Registry.sweep(edit self, now: Moment) -> Size {
   claim every name: Name {
     @entries.has(name) == ((old self).status(name, now) is not :free)
