@@ -1,5 +1,6 @@
 // Rules about several calls, each stated as a harm that never happens. Users can't import this.
 import ./cooling { Name, Policy, Refusal, Registry, is_untouched }
+import ./time_limits { start_of_time }
 
 pub type Action =
   | take_name(Name)
@@ -415,9 +416,9 @@ fn follow(edit registry: Registry, owner: Str, old_name: Name, latest: Name, cal
   }
 }
 
-// Returns who holds a name or has a rest of it, even one that has ended.
+// Returns who holds a name or has a rest of it, even one that has ended. No query shows such a rest
+// at a date after its end, so this asks about the start of time, when every rest is still running.
 fn latest_owner(registry: Registry, name: Name) -> Text? {
-  start_of_time = Moment.epoch() - 1us * (1 << 59)
   match registry.status(name, start_of_time) {
     :held(holding) => holding.owner
     :resting(resting) => resting.last_owner

@@ -1,3 +1,5 @@
+import ../time_limits { end_of_time, start_of_time }
+
 // ---- A release or a rename that's too early ----
 
 // Such a date may come from a clock that was reset, or from an old request that arrives late.
@@ -183,29 +185,28 @@ test "a closing that's dated too late cuts no rest short" {
 // ---- The end of time ----
 
 test "a rest that would run past the end of time stops there" {
-  end = Moment.epoch() + 1us * (1 << 59)
   var registry = Registry.new()
-  registry.claim("ann", oak, Moment.epoch() - 1us * (1 << 59))
-  expect registry.release("ann", oak, end - day) == end
-  expect registry.look_up(oak, end - 1us) == :resting(Resting { last_owner: "ann", until: end })
-  registry.claim("bob", oak, end)
+  registry.claim("ann", oak, start_of_time)
+  expect registry.release("ann", oak, end_of_time - day) == end_of_time
+  expect registry.look_up(oak, end_of_time - 1us)
+    == :resting(Resting { last_owner: "ann", until: end_of_time })
+  registry.claim("bob", oak, end_of_time)
 }
 
 test "a claim at the end of time can be given up then, and a rest that ends then a little sooner" {
-  (start, end) = (Moment.epoch() - 1us * (1 << 59), Moment.epoch() + 1us * (1 << 59))
   var registry = Registry.new()
-  registry.claim("ann", oak, end)
-  expect registry.release("ann", oak, start) fails :too_early_until(end)
-  expect registry.release("ann", oak, end) == end
+  registry.claim("ann", oak, end_of_time)
+  expect registry.release("ann", oak, start_of_time) fails :too_early_until(end_of_time)
+  expect registry.release("ann", oak, end_of_time) == end_of_time
 
-  registry.claim("ann", oak, start)
-  expect registry.release("ann", oak, start) fails :too_early_until(end - day * 180)
-  expect registry.release("ann", oak, end - day * 180) == end
+  registry.claim("ann", oak, start_of_time)
+  expect registry.release("ann", oak, start_of_time) fails :too_early_until(end_of_time - day * 180)
+  expect registry.release("ann", oak, end_of_time - day * 180) == end_of_time
 }
 
 test "a closing at the end of time returns no names, since none can rest" {
   var registry = with_oak_claimed_on_day_1000()
-  expect registry.close_account("ann", Moment.epoch() + 1us * (1 << 59)).is_empty()
+  expect registry.close_account("ann", end_of_time).is_empty()
   expect registry.holder(oak) is none
 }
 
