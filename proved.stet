@@ -15,18 +15,21 @@ pub data Call { caller: Text, action: Action, now: Moment }
 pub data Stay { from: Moment, to: Moment } where from <= to
 
 // Whatever other people do, in any order, an owner's name is as safe at `later` as it would have
-// been without them. Their times can be wrong too, with one exception for a name that's resting.
+// been without them. Their dates can be wrong too, with one exception unless the owner holds the
+// name: a sweep, or a call that takes the name, mustn't be dated after `later`. By such a date the
+// rest may be over, and that call would end it.
 pub fn others_act(edit registry: Registry, owner: Str, name: Name, later: Moment, calls: [Call]) {
   claim is_no_worse(old registry, registry, owner, name, later)
 
   for call in calls { another_acts(edit registry, owner, name, later, call) }
 }
 
+// Makes a call, unless it's the owner's own or falls under that exception.
 fn another_acts(edit registry: Registry, owner: Str, name: Name, later: Moment, call: Call) {
   claim is_no_worse(old registry, registry, owner, name, later)
 
   is_excepted = call.could_end_rest(name, later) and registry.holder(name) != owner
-  if not call.is_by(owner) and not is_excepted { _ = make(edit registry, call) }
+  if not call.is_by(owner) and not is_excepted { _ = make_call(edit registry, call) }
 }
 
 // One person owns both accounts in a merge, so it's the act of either.
@@ -34,6 +37,7 @@ fn Call.is_by(self, owner: Str) -> Bool { @caller == owner or @merges_into(owner
 
 fn Call.merges_into(self, owner: Str) -> Bool { @action is :merge_into(into) and into == owner }
 
+// A call could end a name's rest for good, though that rest is still running at `later`.
 fn Call.could_end_rest(self, name: Name, later: Moment) -> Bool {
   @now > later and (@takes(name) or @action is :sweep)
 }
@@ -46,8 +50,8 @@ fn Call.gives_up(self, name: Name) -> Bool {
   @action is :release(given) | :rename(given, _) and given == name
 }
 
-// Returns false if the call was refused.
-inline fn make(edit registry: Registry, call: Call) -> Bool {
+// Makes the real call that a Call describes, and returns false if it was refused.
+inline fn make_call(edit registry: Registry, call: Call) -> Bool {
   Call { caller, action, now } = call
   match action {
     :take_name(wanted) => registry.claim(caller, wanted, now) catch _ { return false }
@@ -162,6 +166,7 @@ pub fn give_up_then_stranger_asks(
   registry.claim_refusal(stranger, other, time)
 }
 
+// Releases a name, or renames it to `successor`.
 fn give_up(
   edit registry: Registry,
   owner: Str,
@@ -184,6 +189,7 @@ fn give_up(
   }
 }
 
+// Makes a call, unless it's one by which the owner would stop holding the name.
 fn act_while_held(edit registry: Registry, owner: Str, name: Name, call: Call) {
   proved require registry.holder(name) == owner
 
@@ -192,7 +198,7 @@ fn act_while_held(edit registry: Registry, owner: Str, name: Name, call: Call) {
   ends_hold = call.gives_up(name) or call.action is :close_account | :merge_into(_)
   if call.caller == owner and ends_hold { return }
 
-  _ = make(edit registry, call)
+  _ = make_call(edit registry, call)
 }
 
 // No call that's dated before an owner took a name makes them lose it, whoever makes it. Returns
@@ -229,7 +235,7 @@ fn act_before_hold(
 
   claim registry.is_held_since(result, name, since)
 
-  was_made = make(edit registry, call)
+  was_made = make_call(edit registry, call)
   if was_made and call.caller == owner and call.action is :merge_into(into) { into } else { owner }
 }
 
@@ -253,18 +259,20 @@ pub fn anyone_acts_then_give_up(
     // Only a call that takes or gives up the name can move its dates.
     invariant is_dated_by(registry, name, now)
 
-    act_by(edit registry, name, now, call)
+    act_in_order_for_name(edit registry, name, now, call)
   }
 
   give_up(edit registry, owner, name, successor, now)
 }
 
-fn act_by(edit registry: Registry, name: Name, now: Moment, call: Call) {
+// Makes a call that may have any date, unless it takes or gives up this name. Then it's dated by
+// `now`.
+fn act_in_order_for_name(edit registry: Registry, name: Name, now: Moment, call: Call) {
   proved require is_dated_by(registry, name, now) and not call.moves_after(name, now)
 
   claim is_dated_by(registry, name, now)
 
-  _ = make(edit registry, call)
+  _ = make_call(edit registry, call)
 }
 
 // An owner can always close their account if no call has had a later date, however many names they
@@ -280,14 +288,16 @@ pub fn anyone_acts_then_close(policy: Policy, calls: [Call], owner: Str, now: Mo
   _ = registry.close_account(owner, now)
 }
 
+// Makes a call that's dated by `now`, whichever names it's about.
 fn act_in_order(edit registry: Registry, now: Moment, call: Call) {
   proved require call.now <= now and every name: Name { is_dated_by(registry, name, now) }
 
   claim every name: Name { is_dated_by(registry, name, now) }
 
-  _ = make(edit registry, call)
+  _ = make_call(edit registry, call)
 }
 
+// A call takes or gives up a name with a date after `time`.
 fn Call.moves_after(self, name: Name, time: Moment) -> Bool {
   @now > time and (@takes(name) or @gives_up(name))
 }
@@ -392,14 +402,21 @@ pub fn rename_then_anyone_acts(
   for call in calls {
     invariant was_left_for(registry, owner, from, latest)
 
-    latest = follow(edit registry, owner, from, latest, call)
+    latest = act_and_follow_renames(edit registry, owner, from, latest, call)
   }
 
   latest
 }
 
-// Makes a call, and returns the name that the owner has in place of `latest` after it.
-fn follow(edit registry: Registry, owner: Str, old_name: Name, latest: Name, call: Call) -> Name {
+// Makes a call, and returns the name that the owner has in place of `latest` after it. It skips a
+// call that would give them `old_name` again, since that name could then lead somewhere new.
+fn act_and_follow_renames(
+  edit registry: Registry,
+  owner: Str,
+  old_name: Name,
+  latest: Name,
+  call: Call,
+) -> Name {
   claim if was_left_for(old registry, owner, old_name, latest) {
     was_left_for(registry, owner, old_name, result)
   }
@@ -408,7 +425,7 @@ fn follow(edit registry: Registry, owner: Str, old_name: Name, latest: Name, cal
   brings_it_back = call.caller != owner and latest_owner(registry, old_name) == call.caller
   if call.merges_into(owner) and brings_it_back { return latest }
 
-  was_made = make(edit registry, call)
+  was_made = make_call(edit registry, call)
   if was_made and call.caller == owner and call.action is :rename(from, to) and from == latest {
     to
   } else {
@@ -426,6 +443,7 @@ fn latest_owner(registry: Registry, name: Name) -> Text? {
   }
 }
 
+// An owner no longer holds `old_name`, and if it has a rest of theirs, that leads to `latest`.
 spec fn was_left_for(registry: Registry, owner: Str, old_name: Name, latest: Name) -> Bool {
   registry.holder(old_name) != owner and every time: Moment {
     if registry.is_resting_for(owner, old_name, time) { registry.successor(old_name) == latest }
@@ -471,12 +489,13 @@ spec fn is_owed_rest(
     or (registry.holder(name) == owner and later < registry.due_end(name, now))
 }
 
+// Makes a call, unless it could end the name's rest.
 fn act_while_retired(edit registry: Registry, name: Name, later: Moment, call: Call) {
   claim if (old registry).status(name, later) is :retired(_) {
     registry.status(name, later) is :retired(_)
   }
 
-  if not call.could_end_rest(name, later) { _ = make(edit registry, call) }
+  if not call.could_end_rest(name, later) { _ = make_call(edit registry, call) }
 }
 
 // Nobody can keep a retired name out of use by looking it up. The longest rest counts from the
@@ -602,7 +621,7 @@ pub fn merge_then_anyone_acts(
   for call in calls {
     invariant if led_there { was_left_for(registry, into, old_name, latest) }
 
-    latest = follow(edit registry, into, old_name, latest, call)
+    latest = act_and_follow_renames(edit registry, into, old_name, latest, call)
   }
 
   latest
