@@ -2,6 +2,8 @@
 import ./cooling { Name, Policy, Refusal, Registry, is_untouched }
 import ./time_limits { start_of_time }
 
+// ---- Any call, by anyone ----
+
 pub type Action =
   | take_name(Name)
   | release(Name)
@@ -12,7 +14,70 @@ pub type Action =
   | sweep
 
 pub data Call { caller: Text, action: Action, now: Moment }
-pub data Stay { from: Moment, to: Moment } where from <= to
+
+fn Call.takes(self, name: Name) -> Bool {
+  @action is :take_name(wanted) | :rename(_, wanted) and wanted == name
+}
+
+fn Call.gives_up(self, name: Name) -> Bool {
+  @action is :release(given) | :rename(given, _) and given == name
+}
+
+fn Call.merges_into(self, owner: Str) -> Bool { @action is :merge_into(into) and into == owner }
+
+// One person owns both accounts in a merge, so it's the act of either.
+fn Call.is_by(self, owner: Str) -> Bool { @caller == owner or @merges_into(owner) }
+
+// A call could end a name's rest for good, though that rest is still running at `later`.
+fn Call.could_end_rest(self, name: Name, later: Moment) -> Bool {
+  @now > later and (@takes(name) or @action is :sweep)
+}
+
+// A call takes or gives up a name with a date after `time`.
+fn Call.moves_after(self, name: Name, time: Moment) -> Bool {
+  @now > time and (@takes(name) or @gives_up(name))
+}
+
+// Makes the real call that a Call describes, and returns false if it was refused.
+inline fn make_call(edit registry: Registry, call: Call) -> Bool {
+  Call { caller, action, now } = call
+  match action {
+    :take_name(wanted) => registry.claim(caller, wanted, now) catch _ { return false }
+    :release(unwanted) => _ = registry.release(caller, unwanted, now) catch _ { return false }
+    :rename(from, to) => _ = registry.rename(caller, from, to, now) catch _ { return false }
+    :close_account => _ = registry.close_account(caller, now) catch _ { return false }
+    :merge_into(into) => registry.merge_account(caller, into, now) catch _ { return false }
+    :look_up(sought) => _ = registry.look_up(sought, now)
+    :sweep => _ = registry.sweep(now)
+  }
+
+  true
+}
+
+// Releases a name, or renames it to `successor`.
+fn give_up(
+  edit registry: Registry,
+  owner: Str,
+  name: Name,
+  successor: Name?,
+  now: Moment,
+) -> Moment {
+  claim if succeeds {
+    result == (old registry).due_end(name, now)
+      and every time: Moment { time >= result or registry.is_resting_for(owner, name, time) }
+  }
+
+  claim if fails :too_early_until(_) { (old registry).is_too_early(name, now) }
+  claim registry.policy == (old registry).policy
+
+  if successor is some(to) {
+    registry.rename(owner, name, to, now)
+  } else {
+    registry.release(owner, name, now)
+  }
+}
+
+// ---- Other people ----
 
 // Whatever other people do, in any order, an owner's name is as safe at `later` as it would have
 // been without them. Their dates can be wrong too, with one exception unless the owner holds the
@@ -30,40 +95,6 @@ fn another_acts(edit registry: Registry, owner: Str, name: Name, later: Moment, 
 
   is_excepted = call.could_end_rest(name, later) and registry.holder(name) != owner
   if not call.is_by(owner) and not is_excepted { _ = make_call(edit registry, call) }
-}
-
-// One person owns both accounts in a merge, so it's the act of either.
-fn Call.is_by(self, owner: Str) -> Bool { @caller == owner or @merges_into(owner) }
-
-fn Call.merges_into(self, owner: Str) -> Bool { @action is :merge_into(into) and into == owner }
-
-// A call could end a name's rest for good, though that rest is still running at `later`.
-fn Call.could_end_rest(self, name: Name, later: Moment) -> Bool {
-  @now > later and (@takes(name) or @action is :sweep)
-}
-
-fn Call.takes(self, name: Name) -> Bool {
-  @action is :take_name(wanted) | :rename(_, wanted) and wanted == name
-}
-
-fn Call.gives_up(self, name: Name) -> Bool {
-  @action is :release(given) | :rename(given, _) and given == name
-}
-
-// Makes the real call that a Call describes, and returns false if it was refused.
-inline fn make_call(edit registry: Registry, call: Call) -> Bool {
-  Call { caller, action, now } = call
-  match action {
-    :take_name(wanted) => registry.claim(caller, wanted, now) catch _ { return false }
-    :release(unwanted) => _ = registry.release(caller, unwanted, now) catch _ { return false }
-    :rename(from, to) => _ = registry.rename(caller, from, to, now) catch _ { return false }
-    :close_account => _ = registry.close_account(caller, now) catch _ { return false }
-    :merge_into(into) => registry.merge_account(caller, into, now) catch _ { return false }
-    :look_up(sought) => _ = registry.look_up(sought, now)
-    :sweep => _ = registry.sweep(now)
-  }
-
-  true
 }
 
 // A name that was the owner's still is. One that was resting for them still is, for no less time,
@@ -87,6 +118,27 @@ spec fn is_no_worse(
   }
 }
 
+// An owner who releases a name by mistake can have it back at any time in the shortest rest.
+pub fn release_then_reclaim(
+  edit registry: Registry,
+  owner: Str,
+  name: Name,
+  now: Moment,
+  later: Moment,
+  calls: [Call],
+) -> Bool {
+  require now <= later < now + registry.policy.shortest_rest
+
+  claim if succeeds { result and registry.holder(name) == owner }
+
+  _ = registry.release(owner, name, now)
+  others_act(edit registry, owner, name, later, calls)
+  registry.claim(owner, name, later) catch _ { return false }
+  true
+}
+
+// ---- How long a rest is ----
+
 // A name that was free rests for just what its owner's hold earned, so nobody is kept waiting for
 // longer. That's so whoever had it before, and whatever anyone does while it's held.
 pub fn hold_then_release(
@@ -108,6 +160,48 @@ pub fn hold_then_release(
   for call in calls { act_while_held(edit registry, owner, name, call) }
   registry.release(owner, name, released_at)
 }
+
+// Makes a call, unless it's one by which the owner would stop holding the name.
+fn act_while_held(edit registry: Registry, owner: Str, name: Name, call: Call) {
+  proved require registry.holder(name) == owner
+
+  claim is_untouched(old registry, registry, name) and registry.policy == (old registry).policy
+
+  ends_hold = call.gives_up(name) or call.action is :close_account | :merge_into(_)
+  if call.caller == owner and ends_hold { return }
+
+  _ = make_call(edit registry, call)
+}
+
+pub data Stay { from: Moment, to: Moment } where from <= to
+
+// An owner who takes a name back loses neither the time that they'd held it nor what lookups added,
+// and gains nothing for the time that it rested. Returns when its second rest ends, and when the
+// first would have.
+pub fn hold_twice(
+  edit registry: Registry,
+  owner: Str,
+  name: Name,
+  first: Stay,
+  looked_up_at: Moment,
+  second: Stay,
+) -> (Moment, Moment?) {
+  require registry.status(name, first.from) is :free and first.to <= second.from
+
+  claim if succeeds and result is (second_end, some(first_end)) and second.from < first_end {
+    time_held = (first.to - first.from) + (second.to - second.from)
+    second_end == max(first_end, second.to + registry.policy.earned_rest(time_held))
+  }
+
+  registry.claim(owner, name, first.from)
+  _ = registry.release(owner, name, first.to)
+  _ = registry.look_up(name, looked_up_at)
+  first_end = registry.free_at(name, second.from)
+  registry.claim(owner, name, second.from)
+  (registry.release(owner, name, second.to), first_end)
+}
+
+// ---- Changing hands ----
 
 // Whichever order an owner's dates are in, nobody else gets their name until the shortest rest has
 // passed since they took it, and since they left it by a release or a rename to `successor`. If
@@ -166,40 +260,7 @@ pub fn give_up_then_stranger_asks(
   registry.claim_refusal(stranger, other, time)
 }
 
-// Releases a name, or renames it to `successor`.
-fn give_up(
-  edit registry: Registry,
-  owner: Str,
-  name: Name,
-  successor: Name?,
-  now: Moment,
-) -> Moment {
-  claim if succeeds {
-    result == (old registry).due_end(name, now)
-      and every time: Moment { time >= result or registry.is_resting_for(owner, name, time) }
-  }
-
-  claim if fails :too_early_until(_) { (old registry).is_too_early(name, now) }
-  claim registry.policy == (old registry).policy
-
-  if successor is some(to) {
-    registry.rename(owner, name, to, now)
-  } else {
-    registry.release(owner, name, now)
-  }
-}
-
-// Makes a call, unless it's one by which the owner would stop holding the name.
-fn act_while_held(edit registry: Registry, owner: Str, name: Name, call: Call) {
-  proved require registry.holder(name) == owner
-
-  claim is_untouched(old registry, registry, name) and registry.policy == (old registry).policy
-
-  ends_hold = call.gives_up(name) or call.action is :close_account | :merge_into(_)
-  if call.caller == owner and ends_hold { return }
-
-  _ = make_call(edit registry, call)
-}
+// ---- Dates that are too early ----
 
 // No call that's dated before an owner took a name makes them lose it, whoever makes it. Returns
 // their id, which only changes if they merge their account into another.
@@ -297,11 +358,6 @@ fn act_in_order(edit registry: Registry, now: Moment, call: Call) {
   _ = make_call(edit registry, call)
 }
 
-// A call takes or gives up a name with a date after `time`.
-fn Call.moves_after(self, name: Name, time: Moment) -> Bool {
-  @now > time and (@takes(name) or @gives_up(name))
-}
-
 // A name's hold began by `now`, and no rest of its that could be reclaimed can run beyond the
 // longest rest after that.
 spec fn is_dated_by(registry: Registry, name: Name, now: Moment) -> Bool {
@@ -313,31 +369,7 @@ spec fn is_dated_by(registry: Registry, name: Name, now: Moment) -> Bool {
   }
 }
 
-// An owner who takes a name back loses neither the time that they'd held it nor what lookups added,
-// and gains nothing for the time that it rested. Returns when its second rest ends, and when the
-// first would have.
-pub fn hold_twice(
-  edit registry: Registry,
-  owner: Str,
-  name: Name,
-  first: Stay,
-  looked_up_at: Moment,
-  second: Stay,
-) -> (Moment, Moment?) {
-  require registry.status(name, first.from) is :free and first.to <= second.from
-
-  claim if succeeds and result is (second_end, some(first_end)) and second.from < first_end {
-    time_held = (first.to - first.from) + (second.to - second.from)
-    second_end == max(first_end, second.to + registry.policy.earned_rest(time_held))
-  }
-
-  registry.claim(owner, name, first.from)
-  _ = registry.release(owner, name, first.to)
-  _ = registry.look_up(name, looked_up_at)
-  first_end = registry.free_at(name, second.from)
-  registry.claim(owner, name, second.from)
-  (registry.release(owner, name, second.to), first_end)
-}
+// ---- Lookups ----
 
 // Nobody can keep a name out of use by looking it up.
 pub fn release_then_look_up(
@@ -359,24 +391,30 @@ pub fn release_then_look_up(
   }
 }
 
-// An owner who releases a name by mistake can have it back at any time in the shortest rest.
-pub fn release_then_reclaim(
+// Nobody can keep a retired name out of use by looking it up. The longest rest counts from the
+// closing if the name was held, and a closing doesn't move that limit if it was resting.
+pub fn close_then_look_up(
   edit registry: Registry,
   owner: Str,
   name: Name,
   now: Moment,
-  later: Moment,
-  calls: [Call],
-) -> Bool {
-  require now <= later < now + registry.policy.shortest_rest
+  lookups: [Moment],
+) {
+  spec limit = (old registry).latest_end(name) else (now + (old registry).policy.longest_rest)
 
-  claim if succeeds { result and registry.holder(name) == owner }
+  claim if succeeds and (old registry).belongs_to(owner, name) {
+    registry.status(name, limit) is :free
+  }
 
-  _ = registry.release(owner, name, now)
-  others_act(edit registry, owner, name, later, calls)
-  registry.claim(owner, name, later) catch _ { return false }
-  true
+  _ = registry.close_account(owner, now)
+  for time in lookups {
+    invariant if (old registry).belongs_to(owner, name) { registry.latest_end(name) == limit }
+
+    _ = registry.look_up(name, time)
+  }
 }
+
+// ---- Forwarding ----
 
 // While an old name rests, it forwards to whatever its owner has since renamed the new one to, if
 // they still hold that, and never to another name. That's so whatever anyone does at whatever
@@ -403,6 +441,38 @@ pub fn rename_then_anyone_acts(
     invariant was_left_for(registry, owner, from, latest)
 
     latest = act_and_follow_renames(edit registry, owner, from, latest, call)
+  }
+
+  latest
+}
+
+// An old name of either account follows the merged account's renames, from the name that it led to,
+// just as if that account had left it. Returns the last name in that line of renames.
+pub fn merge_then_anyone_acts(
+  edit registry: Registry,
+  duplicate: Str,
+  into: Str,
+  old_name: Name,
+  target: Name,
+  now: Moment,
+  calls: [Call],
+) -> Name {
+  spec led_there = (old registry).leads_to(duplicate, old_name, target, now)
+    or (old registry).leads_to(into, old_name, target, now)
+
+  claim every time: Moment {
+    if succeeds and led_there and registry.is_resting_for(into, old_name, time) {
+      is_held = registry.holder(result) == into
+      registry.forwards_to(old_name, time) == if is_held { result } else { none }
+    }
+  }
+
+  registry.merge_account(duplicate, into, now)
+  var latest = copy target
+  for call in calls {
+    invariant if led_there { was_left_for(registry, into, old_name, latest) }
+
+    latest = act_and_follow_renames(edit registry, into, old_name, latest, call)
   }
 
   latest
@@ -450,6 +520,23 @@ spec fn was_left_for(registry: Registry, owner: Str, old_name: Name, latest: Nam
   }
 }
 
+pub proof fn forwarding_never_loops(registry: Registry, name: Name, now: Moment) {
+  claim if registry.forwards_to(name, now) is some(target) {
+    target != name and registry.forwards_to(target, now) is none
+  }
+}
+
+pub proof fn a_retired_name_never_forwards(registry: Registry, name: Name, now: Moment) {
+  claim if registry.is_retired(name) {
+    registry.status(name, now) is :retired(_) | :free
+      and registry.forwards_to(name, now) is none
+      and registry.holder(name) is none
+      and every owner: Text { not registry.resting_names(owner, now).has(name) }
+  }
+}
+
+// ---- Closing ----
+
 // Once an owner has closed their account, nobody gets a name of theirs before the end of the rest
 // that it had, or that a release would have been due. That's so whatever anyone does, even with the
 // closed id, short of a sweep or a call that takes the name with a date after `later`.
@@ -477,6 +564,15 @@ pub fn close_then_anyone_acts(
   }
 }
 
+// Makes a call, unless it could end the name's rest.
+fn act_while_retired(edit registry: Registry, name: Name, later: Moment, call: Call) {
+  claim if (old registry).status(name, later) is :retired(_) {
+    registry.status(name, later) is :retired(_)
+  }
+
+  if not call.could_end_rest(name, later) { _ = make_call(edit registry, call) }
+}
+
 // A name is resting for an owner at `later`, or would be if they released it at `now`.
 spec fn is_owed_rest(
   registry: Registry,
@@ -489,38 +585,6 @@ spec fn is_owed_rest(
     or (registry.holder(name) == owner and later < registry.due_end(name, now))
 }
 
-// Makes a call, unless it could end the name's rest.
-fn act_while_retired(edit registry: Registry, name: Name, later: Moment, call: Call) {
-  claim if (old registry).status(name, later) is :retired(_) {
-    registry.status(name, later) is :retired(_)
-  }
-
-  if not call.could_end_rest(name, later) { _ = make_call(edit registry, call) }
-}
-
-// Nobody can keep a retired name out of use by looking it up. The longest rest counts from the
-// closing if the name was held, and a closing doesn't move that limit if it was resting.
-pub fn close_then_look_up(
-  edit registry: Registry,
-  owner: Str,
-  name: Name,
-  now: Moment,
-  lookups: [Moment],
-) {
-  spec limit = (old registry).latest_end(name) else (now + (old registry).policy.longest_rest)
-
-  claim if succeeds and (old registry).belongs_to(owner, name) {
-    registry.status(name, limit) is :free
-  }
-
-  _ = registry.close_account(owner, now)
-  for time in lookups {
-    invariant if (old registry).belongs_to(owner, name) { registry.latest_end(name) == limit }
-
-    _ = registry.look_up(name, time)
-  }
-}
-
 // An id that has been closed holds nothing, has no rests at any time, and so has its whole cap.
 pub fn close_then_list(edit registry: Registry, owner: Str, now: Moment, time: Moment) -> Bool {
   claim if succeeds { result }
@@ -528,6 +592,8 @@ pub fn close_then_list(edit registry: Registry, owner: Str, now: Moment, time: M
   _ = registry.close_account(owner, now)
   registry.held_names(owner).is_empty() and registry.resting_names(owner, time).is_empty()
 }
+
+// ---- Merging ----
 
 // Whatever a merge's date, and whether or not it's refused, no name comes free any sooner or later.
 // So a stranger's claim of any name, at any time, gets the answer that it would have had.
@@ -595,37 +661,7 @@ pub fn merge_then_give_up(
   give_up(edit registry, into, name, successor, now)
 }
 
-// An old name of either account follows the merged account's renames, from the name that it led to,
-// just as if that account had left it. Returns the last name in that line of renames.
-pub fn merge_then_anyone_acts(
-  edit registry: Registry,
-  duplicate: Str,
-  into: Str,
-  old_name: Name,
-  target: Name,
-  now: Moment,
-  calls: [Call],
-) -> Name {
-  spec led_there = (old registry).leads_to(duplicate, old_name, target, now)
-    or (old registry).leads_to(into, old_name, target, now)
-
-  claim every time: Moment {
-    if succeeds and led_there and registry.is_resting_for(into, old_name, time) {
-      is_held = registry.holder(result) == into
-      registry.forwards_to(old_name, time) == if is_held { result } else { none }
-    }
-  }
-
-  registry.merge_account(duplicate, into, now)
-  var latest = copy target
-  for call in calls {
-    invariant if led_there { was_left_for(registry, into, old_name, latest) }
-
-    latest = act_and_follow_renames(edit registry, into, old_name, latest, call)
-  }
-
-  latest
-}
+// ---- Settings ----
 
 // Settings that make a valid policy are never refused.
 pub fn check_settings_of(policy: Policy) -> Policy {
@@ -639,19 +675,4 @@ pub fn check_settings_of(policy: Policy) -> Policy {
     longest_rest: policy.longest_rest,
     max_resting: policy.max_resting,
   )
-}
-
-pub proof fn a_retired_name_never_forwards(registry: Registry, name: Name, now: Moment) {
-  claim if registry.is_retired(name) {
-    registry.status(name, now) is :retired(_) | :free
-      and registry.forwards_to(name, now) is none
-      and registry.holder(name) is none
-      and every owner: Text { not registry.resting_names(owner, now).has(name) }
-  }
-}
-
-pub proof fn forwarding_never_loops(registry: Registry, name: Name, now: Moment) {
-  claim if registry.forwards_to(name, now) is some(target) {
-    target != name and registry.forwards_to(target, now) is none
-  }
 }

@@ -25,9 +25,21 @@ fn bob_meddles() -> List<Call> {
   actions.map(action => Call { caller: "bob", action, now: on(101) })
 }
 
+test "a name is reclaimed" {
+  var registry = with_oak_held()
+  expect release_then_reclaim(edit registry, "ann", oak, on(100), on(102), bob_meddles())
+}
+
 test "a hold earns its rest" {
   var registry = Registry.new()
   expect hold_then_release(edit registry, "ann", oak, on(0), on(500), bob_meddles()) == on(557)
+}
+
+test "two holds add up" {
+  var registry = Registry.new()
+  (first, second) = (Stay { from: on(0), to: on(100) }, Stay { from: on(120), to: on(130) })
+  (second_end, first_end) = hold_twice(edit registry, "ann", oak, first, on(110), second)
+  expect first_end == on(124) and second_end == on(148)
 }
 
 test "a name changes hands after its rest" {
@@ -68,11 +80,9 @@ test "a name is given up in order, though other dates are wrong" {
   expect anyone_acts_then_give_up(Policy {}, calls, "ann", oak, to, on(100)) == on(130)
 }
 
-test "two holds add up" {
-  var registry = Registry.new()
-  (first, second) = (Stay { from: on(0), to: on(100) }, Stay { from: on(120), to: on(130) })
-  (second_end, first_end) = hold_twice(edit registry, "ann", oak, first, on(110), second)
-  expect first_end == on(124) and second_end == on(148)
+test "an account is closed in order" {
+  calls = [Call { caller: "ann", action: :take_name(oak), now: on(0) }] + bob_meddles()
+  anyone_acts_then_close(Policy {}, calls, "ann", on(101))
 }
 
 test "lookups stop at the longest rest" {
@@ -81,9 +91,10 @@ test "lookups stop at the longest rest" {
   expect registry.free_at(oak, on(100)) == on(280)
 }
 
-test "a name is reclaimed" {
+test "lookups of a retired name stop at the longest rest" {
   var registry = with_oak_held()
-  expect release_then_reclaim(edit registry, "ann", oak, on(100), on(102), bob_meddles())
+  close_then_look_up(edit registry, "ann", oak, on(100), List.filled_by(200, n => on(100 + n)))
+  expect registry.free_at(oak, on(100)) == on(280)
 }
 
 test "an old name follows its owner" {
@@ -93,9 +104,12 @@ test "an old name follows its owner" {
   expect registry.forwards_to(oak, on(102)) == ash
 }
 
-test "an account is closed in order" {
-  calls = [Call { caller: "ann", action: :take_name(oak), now: on(0) }] + bob_meddles()
-  anyone_acts_then_close(Policy {}, calls, "ann", on(101))
+test "an old name follows the merged account" {
+  var registry = with_oak_held()
+  _ = registry.rename("ann", oak, elm, on(100))
+  calls = bob_meddles() + [Call { caller: "cy", action: :rename(elm, ash), now: on(102) }]
+  expect merge_then_anyone_acts(edit registry, "ann", "cy", oak, elm, on(100), calls) == ash
+  expect registry.forwards_to(oak, on(102)) == ash
 }
 
 test "a retired name is kept from everyone" {
@@ -103,12 +117,6 @@ test "a retired name is kept from everyone" {
   calls = bob_meddles() + [Call { caller: "ann", action: :take_name(oak), now: on(102) }]
   close_then_anyone_acts(edit registry, "ann", oak, on(100), on(116), calls)
   expect registry.status(oak, on(116)) is :retired(_)
-}
-
-test "lookups of a retired name stop at the longest rest" {
-  var registry = with_oak_held()
-  close_then_look_up(edit registry, "ann", oak, on(100), List.filled_by(200, n => on(100 + n)))
-  expect registry.free_at(oak, on(100)) == on(280)
 }
 
 test "a closed id has nothing" {
@@ -138,12 +146,4 @@ test "a merged name earns the same rest" {
   var registry = with_oak_held()
   to = each(none, some(elm))
   expect merge_then_give_up(edit registry, "ann", "cy", on(50), oak, to, on(100)) == on(117)
-}
-
-test "an old name follows the merged account" {
-  var registry = with_oak_held()
-  _ = registry.rename("ann", oak, elm, on(100))
-  calls = bob_meddles() + [Call { caller: "cy", action: :rename(elm, ash), now: on(102) }]
-  expect merge_then_anyone_acts(edit registry, "ann", "cy", oak, elm, on(100), calls) == ash
-  expect registry.forwards_to(oak, on(102)) == ash
 }
