@@ -496,6 +496,16 @@ fn act_and_follow_renames(
   if call.merges_into(owner) and brings_it_back { return latest }
 
   was_made = make_call(edit registry, call)
+
+  // All that a release can do to another name is to retire it.
+  prove if call.action is :release(given) and given != old_name {
+    is_untouched(old registry, registry, old_name) or registry.is_retired(old_name)
+  }
+
+  prove if call.action is :release(_) and was_left_for(old registry, owner, old_name, latest) {
+    was_left_for(registry, owner, old_name, latest)
+  }
+
   if was_made and call.caller == owner and call.action is :rename(from, to) and from == latest {
     to
   } else {

@@ -92,6 +92,7 @@ fn Registry.make_room_to_merge(edit self, duplicate: Str, into: Str, now: Moment
     ends_after(ends, excess - 1, time)
   }
 
+  proof split_between_owners(self, ends[..excess], duplicate, into)
   @give_way(ends[..excess], now)
 }
 
@@ -155,6 +156,21 @@ proof fn ends_after(ends: [RestEnd], at: Int, time: Moment) {
 
   count_join(ends[..at], ends[at..], end => time < end.until)
   count_join(ends[..at + 1], ends[at + 1..], end => time < end.until)
+}
+
+// If each rest is just one owner's or the other's, their two counts add up to all of them.
+proof fn split_between_owners(registry: Registry, ends: [RestEnd], one: Str, another: Str) {
+  require every end in ends {
+    registry.belongs_to(one, end.name) != registry.belongs_to(another, end.name)
+  }
+
+  claim ends.size
+    == ends.count(end => registry.belongs_to(one, end.name))
+      + ends.count(end => registry.belongs_to(another, end.name))
+
+  if ends.size > 0 {
+    split_between_owners(registry, ends[..ends.size - 1], one, another)
+  }
 }
 
 // Retires the rests that have to give way, which are given in the order of their ends. Until the

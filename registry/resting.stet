@@ -24,7 +24,7 @@ pub fn Registry.look_up(edit self, name: Name, now: Moment) -> Status {
       and before.until <= after.until <= max(before.until, now + @policy.quiet_period)
       and after.until >= min(now + @policy.quiet_period, @latest_end(name) else now)
   } else {
-    self == old self
+    identical(self, old self)
   }
 
   edit entry = @entries.get(name) else return :free
