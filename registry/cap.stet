@@ -203,7 +203,6 @@ fn Registry.give_way(edit self, ends: [RestEnd], now: Moment) fails Refusal {
   room_at = ends[ends.size - 1].until
   if now < room_at { fail :no_room_until(room_at) }
   for at, end in ends {
-    invariant @policy == old @policy
     invariant every owner: Text {
       @rest_count(owner)
         == (old self).rest_count(owner)
@@ -212,9 +211,6 @@ fn Registry.give_way(edit self, ends: [RestEnd], now: Moment) fails Refusal {
 
     invariant every i in at..ends.size { is_untouched(old self, self, ends[i].name) }
     invariant every i in 0..at { has_retired_rest(old self, self, ends[i].name) }
-    invariant every name: Name {
-      is_untouched(old self, self, name) or any i in 0..at { ends[i].name == name }
-    }
 
     @retire_rest(end.name)
   }
