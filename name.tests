@@ -14,7 +14,7 @@ test "typed names that differ in the middle stay apart" {
   expect Name.typed("an n") != Name.typed("ann") and Name.typed("an_n") != Name.typed("ann")
 }
 
-// Look-alikes are the caller's to rule out (see NOTES.md).
+// Look-alikes are the caller's to rule out (see README.md).
 test "typed names stay apart by invisible characters, wide letters and the case of a Turkish i" {
   expect Name.typed("ann\u{200b}") != Name.typed("ann")
     and Name.typed("ａｎｎ") != Name.typed("ann")
