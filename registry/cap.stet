@@ -26,6 +26,11 @@ fn Registry.make_room(edit self, owner: Str, now: Moment) fails Refusal {
     is_untouched(old self, self, name) or has_made_room(old self, self, owner, name, now)
   }
 
+  // A rest that gives way is over, so from now on no status shows it.
+  claim every name: Name, later: Moment {
+    if later >= now { @status(name, later) == (old self).status(name, later) }
+  }
+
   released = @released_by.get(owner) else return
   if released.size < @policy.max_resting { return }
 
